@@ -1,0 +1,122 @@
+// A page's chain: its last image, and the changes made since, each linked to the record before.
+// This module decides what to log, and rebuilds a page from what was logged. It touches no file.
+import bytes { Bytes }
+import ./page { Content, Page, PageNumber, Stamp }
+import ./splice { Splice }
+
+// The most changes that may follow an image.
+pub type Limit = u32
+
+pub type Step = image(Content) | change(Splice)
+
+// `stamp` is of the page after this step. `previous` is where the same page's previous record is
+// in the log. An image has that link too, if there is such a record, though no rebuild follows it.
+pub data Record { stamp: Stamp, previous: Size?, step: Step }
+pub Record is Bytes
+
+// What the index remembers of a page. `head` is where its newest record is in the log, and `length`
+// counts the changes since its last image.
+pub data Chain { stamp: Stamp, head: Size, length: u32 }
+
+// The record at `position` should have given this version of the page.
+pub data Break { number: PageNumber, version: u64, position: Size, cause: Cause }
+
+pub table Cause | message: Str {
+  unreadable    | "is missing or damaged"
+  wrong_record  | "is for another page or version"
+  no_image      | "should lead to an image, and doesn't"
+  wrong_result  | "doesn't give the page that the index expects"
+}
+
+pub Break is Shown {
+  fn text(self) -> Text {
+    "the record for version {@version} at log offset {@position} {@cause.message}"
+  }
+}
+
+spec fn leads_to(step: Step, before: Content, after: Content) -> Bool {
+  match step {
+    :image(content) => after == content
+    :change(change) => change.at + change.removed <= before.size
+      and after == before[..change.at] + change.inserted + before[change.at + change.removed..]
+  }
+}
+
+// Whether these records, oldest first, tell of a page that had each of these contents in turn.
+spec fn tell_of(records: [Record], history: [Content]) -> Bool {
+  records.size == history.size
+    and records.size > 0
+    and records[0].step == :image(history[0])
+    and every i in 1..records.size { leads_to(records[i].step, history[i - 1], history[i]) }
+}
+
+pub fn image_record(after: Page, previous: Size?) -> Record {
+  claim result.step == :image(after.content) and result.stamp == after.stamp()
+
+  Record { stamp: after.stamp(), previous, step: :image(after.content) }
+}
+
+// Returns the record that extends this chain, which is a fresh image if the chain is full.
+pub fn Chain.next_record(self, before: Content, after: Page, limit: Limit) -> Record {
+  claim (result.step is :change(_)) == (@length < limit)
+  claim leads_to(result.step, before, after.content)
+  claim result.previous == @head and result.stamp == after.stamp()
+
+  if @length >= limit { return image_record(after, @head) }
+  change = splice.between(before, after.content)
+  Record { stamp: after.stamp(), previous: @head, step: :change(change) }
+}
+
+pub data Link { position: Size, record: Record }
+
+// Follows the links back to the last image, and returns the records oldest first. `fetch` reads
+// the record at a position in the log.
+pub fn Chain.follow(self, fetch: fn(Size) -> Record?) -> List<Link> fails Break {
+  var links = List<Link>(), position = @head, version = @stamp.version
+  loop {
+    here = Break { number: @stamp.number, version, position, cause: :unreadable }
+    record = fetch(position) else fail here
+    if record.stamp.number != @stamp.number or record.stamp.version != version {
+      fail Break { ..here, cause: :wrong_record }
+    }
+
+    links.push(Link { position, record })
+    if record.step is :image(_) { return links.reversed() }
+
+    if links.size > @length or version == 0 { fail Break { ..here, cause: :no_image } }
+    position = record.previous else fail Break { ..here, cause: :no_image }
+    version -= 1
+  }
+}
+
+// Returns the content that these records, oldest first, leave in the page.
+fn replay(records: [Record]) -> Content? {
+  claim every history: List<Content> {
+    if tell_of(records, history) { result == history.last() }
+  }
+
+  var content: Content = []
+  for done, record in records {
+    invariant every history: List<Content> {
+      if tell_of(records, history) and done > 0 { content == history[done - 1] }
+    }
+
+    content = match record.step {
+      :image(image) => image
+      :change(change) => try change.apply(content)
+    }
+  }
+
+  content
+}
+
+pub fn Chain.rebuild(self, fetch: fn(Size) -> Record?) -> Page fails Break {
+  claim if succeeds { result.stamp() == @stamp }
+
+  Stamp { number, version, .. } = @stamp
+  mismatch = Break { number, version, position: @head, cause: :wrong_result }
+  content = replay(@follow(fetch).map(link => link.record)) else fail mismatch
+  rebuilt = Page { number, version, content }
+  if rebuilt.stamp() != @stamp { fail mismatch }
+  rebuilt
+}
