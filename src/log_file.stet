@@ -1,0 +1,116 @@
+// The log: a header, and then each commit's records followed by a mark that ends the commit.
+//
+// Each item is in a frame, which has an 8-byte checksum, a 2-byte size and the item's bytes. The
+// checksum also depends on where the frame is, so one that's in the wrong place, or is left from an
+// older log, isn't taken for a record.
+import bytes { Bytes }
+import io
+import xxh
+import ./chain { Limit, Link, Record }
+
+const checksum_size = 8
+const frame_head_size = checksum_size + 2
+
+// `generation` starts at 1, and goes up each time that the log is replaced.
+pub data Header { generation: u64, chain_limit: Limit }
+
+type Item = header(Header) | record(Record) | commit
+Item is Bytes { is_saved = true }
+
+data Frame { item: Item, end: Size }
+
+// The header has to be read before its generation is known.
+fn checksum_seed(generation: u64, position: Size) -> u64 {
+  if position == 0 { 0 } else { xxh.xxh64(u64(position).le_bytes(), generation) }
+}
+
+// Frames that are yet to be written to a log. `end` is where the next one will go.
+pub type Batch { generation: u64, pub readonly end: Size, frames: List<u8> = [] }
+
+pub fn Batch.for_new_log(header: Header) -> Batch {
+  var batch = Batch { generation: header.generation, end: 0 }
+  batch.add(:header(header))
+  batch
+}
+
+pub fn Batch.at(generation: u64, position: Size) -> Batch { Batch { generation, end: position } }
+
+pub fn Batch.add_record(edit self, record: Record) -> Link {
+  position = @end
+  @add(:record(record))
+  Link { position, record }
+}
+
+pub fn Batch.end_commit(edit self) { @add(:commit) }
+
+// Returns the bytes that were added since the last call.
+pub fn Batch.drain(edit self) -> List<u8> { replace(edit @frames, []) }
+
+fn Batch.add(edit self, item: Item) {
+  payload = bytes.encode(item)
+  body = concat([u16(payload.size).le_bytes(), payload])
+  @frames.put_le64(xxh.xxh64(body, checksum_seed(@generation, @end)))
+  @frames.extend(body)
+  @end += checksum_size + body.size
+}
+
+pub type LogFile { appender: io.Appender }
+
+// Makes an empty file if there's none.
+pub fn open(path: Path) -> LogFile { LogFile { appender: io.open_appender(path) } }
+
+pub fn LogFile.size(self) -> Size { @appender.size }
+
+pub fn LogFile.cut_to(edit self, size: Size) { @appender.cut_to(size) }
+
+pub fn LogFile.sync(edit self) { @appender.sync() }
+
+// Makes the batch durable. If the file has lost its end, the gap is filled with zeros, since the
+// index may still point there.
+pub fn LogFile.append(edit self, batch: Batch) {
+  start = batch.end - batch.frames.size
+  if @size() != start { @appender.add(List.filled(start - @size(), u8(0))) }
+  @appender.add(batch.frames)
+  @appender.sync()
+}
+
+// Returns none unless a whole, sound frame starts at this position.
+fn LogFile.frame_at(self, generation: u64, position: Size) -> Frame? {
+  head = try @appender.file.read_exact(position, frame_head_size)
+  frame_size = frame_head_size + Int(head.load_le16(checksum_size))
+  frame = try @appender.file.read_exact(position, frame_size)
+  checksum = xxh.xxh64(frame[checksum_size..], checksum_seed(generation, position))
+  if frame.load_le64(0) != checksum { return none }
+  Frame { item: try bytes.try_decode<Item>(frame[frame_head_size..]), end: position + frame_size }
+}
+
+pub fn LogFile.header(self) -> Header? {
+  frame = try @frame_at(generation: 0, position: 0)
+  if frame.item is :header(header) { header } else { none }
+}
+
+pub fn LogFile.record_at(self, generation: u64, position: Size) -> Record? {
+  frame = try @frame_at(generation, position)
+  if frame.item is :record(record) { record } else { none }
+}
+
+// Passes on each whole commit from `start` on, until the log ends or is damaged. Returns where the
+// last of them ends.
+pub fn LogFile.each_commit(self, generation: u64, start: Size, handle: fn([Link])) -> Size {
+  var links = List<Link>(), position = start, committed_end = start
+  while @frame_at(generation, position) is some(frame) {
+    match frame.item {
+      :header(_) => committed_end = frame.end
+      :record(record) => links.push(Link { position, record })
+      :commit => {
+        handle(links)
+        links.clear()
+        committed_end = frame.end
+      }
+    }
+
+    position = frame.end
+  }
+
+  committed_end
+}
