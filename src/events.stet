@@ -1,0 +1,38 @@
+// What the store tells its operator, as it happens.
+import ./chain { Break }
+import ./page { Damage, PageNumber }
+
+// The page was rebuilt at `version`, from an image and this many changes.
+pub data Repair { number: PageNumber, damage: Damage, version: u64, changes: u32 }
+
+// A page failed its check, and can't be rebuilt. If it's `ahead_of_log`, then the log and the index
+// are what's outdated, and a rebuild would undo saved changes.
+pub type Loss = broken_chain(Damage, Break) | ahead_of_log(number: PageNumber, found: u64)
+
+pub Loss is Shown {
+  fn text(self) -> Text {
+    match self {
+      :broken_chain(damage, broken) =>
+        "page {broken.number} is lost: {damage}, and its chain is broken: {broken}"
+      :ahead_of_log(number, found) =>
+        "page {number} is at version {found}, of which the index and the log know nothing"
+    }
+  }
+}
+
+pub type Event = repaired(Repair) | write_deferred(reason: Text)
+
+pub Event is Shown {
+  fn text(self) -> Text {
+    match self {
+      :repaired(Repair { number, damage, version, changes }) =>
+        "repaired page {number}: {damage}; rebuilt version {version} from the image of version "
+          + "{version - changes} and {Int(changes).with_noun("change", "changes")}"
+      :write_deferred(reason) => "a write failed, but the log has its data: {reason}"
+    }
+  }
+}
+
+pub port Operator {
+  tell(event: Event)
+}

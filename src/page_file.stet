@@ -1,0 +1,21 @@
+// The file of pages, as raw bytes. Nothing is checked here.
+import io
+import ./page { PageNumber }
+
+pub type PageFile { file: io.File }
+
+// Makes an empty file if there's none.
+pub fn open(path: Path) -> PageFile { PageFile { file: io.open_to_write(path) } }
+
+// Returns no bytes if the file ends before the page does.
+pub fn PageFile.read(self, number: PageNumber) -> List<u8> {
+  @file.read_exact(Int(number) * page.size, page.size) else []
+}
+
+pub fn PageFile.write(self, number: PageNumber, bytes: [u8]) {
+  require bytes.size == page.size
+
+  @file.write_at(Int(number) * page.size, bytes)
+}
+
+pub fn PageFile.sync(self) { @file.sync() }

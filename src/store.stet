@@ -1,0 +1,151 @@
+// A store of numbered pages, which checks each one that it reads, and rebuilds one that fails.
+// It's a folder with three files: pages, log and index.
+import io
+import ./chain { Break, Chain, Limit, Record }
+import ./events { Loss, Operator, Repair }
+import ./log_file { Batch, Header, LogFile }
+import ./page { Content, Damage, Page, PageNumber, Verdict }
+import ./page_file { PageFile }
+import ./page_index { Index }
+
+pub table Refusal | message: Str {
+  already_exists  | "there's already a store there"
+  not_a_store     | "there's no store there"
+  index_lost      | "the index is damaged"
+}
+
+// Other runs wait until it's dropped.
+pub type Store {
+  folder: Path,
+  lock: io.Lock,
+  pub readonly pages: PageFile,
+  log: LogFile,
+  pub readonly index: Index,
+}
+
+fn has_store(folder: Path) -> Bool {
+  ["pages", "log", "index"].any(name => io.exists("{folder}/{name}"))
+}
+
+pub fn create(folder: Path, chain_limit: Limit) {
+  io.make_folders(folder)
+  _lock = io.lock("{folder}/")
+  if has_store(folder) { fail Refusal.already_exists }
+
+  var index = Index(Header { generation: 1, chain_limit })
+  var batch = Batch.for_new_log(index.header)
+  index.log_end = batch.end
+  io.save("{folder}/log", batch.drain())
+  io.save("{folder}/index", index.encode())
+}
+
+pub fn open(folder: Path) -> Store {
+  if not has_store(folder) { fail Refusal.not_a_store }
+  lock = io.lock("{folder}/")
+  index = page_index.decode(io.read("{folder}/index")) else fail Refusal.index_lost
+  log = log_file.open("{folder}/log")
+  Store { folder, lock, pages: page_file.open("{folder}/pages"), log, index }
+}
+
+pub fn Store.page_count(self) -> u32 { u32(@index.chains.size) }
+
+// Checks the page as it is on disk, and repairs nothing.
+pub fn Store.check(self, number: PageNumber) -> Verdict {
+  bytes = @pages.read(number) catch _ { return :damaged(:unreadable) }
+  page.check(bytes, @index.chains[number].stamp)
+}
+
+// Returns the page's newest version, which is first rebuilt if it fails its check.
+pub fn Store.read(self, number: PageNumber) -> Page fails Loss {
+  claim if succeeds {
+    result.version == @index.chains[number].stamp.version
+      and result.number == @index.chains[number].stamp.number
+  }
+
+  match @check(number) {
+    :sound(found) => found
+    :damaged(:ahead(found)) => fail Loss.ahead_of_log(number, found)
+    :damaged(damage) => @repair(number, damage)
+  }
+}
+
+fn Store.repair(self, number: PageNumber, damage: Damage) -> Page fails Loss {
+  claim if succeeds {
+    any Operator.tell(event) returned _ { event is :repaired(repair) and repair.number == number }
+  }
+
+  claim if fails { PageFile.write never called }
+
+  rebuilt = @rebuild(number) catch broken { fail Loss.broken_chain(damage, broken) }
+  changes = @index.chains[number].length
+  Operator.tell(:repaired(Repair { number, damage, version: rebuilt.version, changes }))
+  @write_pages([rebuilt])
+  rebuilt
+}
+
+// Rebuilds the page from the log, and writes nothing.
+pub fn Store.rebuild(self, number: PageNumber) -> Page fails Break {
+  @index.chains[number].rebuild(position => @record_at(position))
+}
+
+// A record on a bad sector breaks its chain just as a damaged one does.
+pub fn Store.record_at(self, position: Size) -> Record? {
+  @log.record_at(@index.header.generation, position) catch _ { none }
+}
+
+// Gives each page its new content, all or nothing. New pages have to follow on from the last one.
+pub fn Store.commit(edit self, contents: Map<PageNumber, Content>) {
+  var records = List<Record>(), changed = List<Page>()
+  for number in contents.keys().sorted() {
+    var after = Page { number, version: 1, content: contents[number] }
+    if @index.chains.get(number) is some(entry) {
+      before = @read(number).content
+      if before == after.content { continue }
+      after.version = entry.stamp.version + 1
+      records.push(entry.next_record(before, after, @index.header.chain_limit))
+    } else {
+      records.push(chain.image_record(after, none))
+    }
+
+    changed.push(after)
+  }
+
+  @save(records, changed)
+}
+
+fn Store.save(edit self, records: [Record], changed: [Page]) {
+  // Neither a page nor the index ever gets ahead of the log.
+  claim before PageFile.write(_, _, _) { io.Appender.sync returned _ }
+  claim before io.save(_, _, _) { io.Appender.sync returned _ }
+
+  if records.is_empty() { return }
+  var batch = Batch.at(@index.header.generation, @index.log_end)
+  links = records.map(record => batch.add_record(record))
+  batch.end_commit()
+  @log.append(batch)
+
+  for link in links {
+    if not @index.add(link) { panic("a new record follows from the index") }
+  }
+
+  @index.log_end = batch.end
+  @write_pages(changed)
+  @save_index()
+}
+
+// This and `save_index` only write what the log already has, so their failure isn't the request's.
+// A page that wasn't written is rebuilt when it's next read.
+fn Store.write_pages(self, changed: [Page]) {
+  {
+    for each in changed { @pages.write(each.number, each.encode()) }
+    @pages.sync()
+  } catch e {
+    Operator.tell(:write_deferred(e.unquoted()))
+  }
+}
+
+fn Store.save_index(self) {
+  io.save("{@folder}/index", @index.encode()) catch e {
+    Operator.tell(:write_deferred(e.unquoted()))
+  }
+}
