@@ -20,7 +20,14 @@ pub Loss is Shown {
   }
 }
 
-pub type Event = repaired(Repair) | write_deferred(reason: Text)
+pub type Event =
+  | repaired(Repair)
+  | lost(Loss)
+  | write_deferred(reason: Text)
+  | index_rebuilt
+  | index_caught_up(commits: Int)
+  | dropped_unfinished_commit
+  | log_damaged
 
 pub Event is Shown {
   fn text(self) -> Text {
@@ -28,7 +35,13 @@ pub Event is Shown {
       :repaired(Repair { number, damage, version, changes }) =>
         "repaired page {number}: {damage}; rebuilt version {version} from the image of version "
           + "{version - changes} and {Int(changes).with_noun("change", "changes")}"
+      :lost(loss) => "{loss}"
       :write_deferred(reason) => "a write failed, but the log has its data: {reason}"
+      :index_rebuilt => "rebuilt the index from the log"
+      :index_caught_up(commits) =>
+        "brought the index up to date with {commits.with_noun("commit", "commits")} from the log"
+      :dropped_unfinished_commit => "dropped an unfinished commit from the end of the log"
+      :log_damaged => "the log is damaged, so some chains may be broken until the next scrub"
     }
   }
 }

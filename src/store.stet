@@ -1,5 +1,7 @@
 // A store of numbered pages, which checks each one that it reads, and rebuilds one that fails.
 // It's a folder with three files: pages, log and index.
+part recovery
+
 import io
 import ./chain { Break, Chain, Limit, Record }
 import ./events { Loss, Operator, Repair }
@@ -8,10 +10,10 @@ import ./page { Content, Damage, Page, PageNumber, Verdict }
 import ./page_file { PageFile }
 import ./page_index { Index }
 
-pub table Refusal | message: Str {
-  already_exists  | "there's already a store there"
-  not_a_store     | "there's no store there"
-  index_lost      | "the index is damaged"
+pub table Refusal    | message: Str {
+  already_exists     | "there's already a store there"
+  not_a_store        | "there's no store there"
+  index_and_log_lost | "the index is damaged or outdated, and the log is too damaged to rebuild it"
 }
 
 // Other runs wait until it's dropped.
@@ -37,14 +39,6 @@ pub fn create(folder: Path, chain_limit: Limit) {
   index.log_end = batch.end
   io.save("{folder}/log", batch.drain())
   io.save("{folder}/index", index.encode())
-}
-
-pub fn open(folder: Path) -> Store {
-  if not has_store(folder) { fail Refusal.not_a_store }
-  lock = io.lock("{folder}/")
-  index = page_index.decode(io.read("{folder}/index")) else fail Refusal.index_lost
-  log = log_file.open("{folder}/log")
-  Store { folder, lock, pages: page_file.open("{folder}/pages"), log, index }
 }
 
 pub fn Store.page_count(self) -> u32 { u32(@index.chains.size) }

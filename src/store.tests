@@ -75,3 +75,63 @@ test "a page that's ahead of the index isn't rolled back" {
   expect db.read(0) fails Loss.ahead_of_log(0, 4)
   expect db.pages.read(0) == newer
 }
+
+// Returns the files as they were before one more commit to page 0.
+fn files_before_a_commit() -> Map<Text, List<u8>> {
+  var db = two_pages()
+  files = copy Fs.files
+  write_text(edit db, 0, "newest")
+  files
+}
+
+test "a damaged or missing index is rebuilt from the log" {
+  _ = two_pages()
+  healthy = copy Fs.files["db/index"]
+  if each(true, false) { Fs.files["db/index"][20] ^= 1 } else { io.remove("db/index") }
+  expect read_text(open("db"), 0) == "one two three"
+  expect Fs.files["db/index"] == healthy and Operator.events == [:index_rebuilt]
+}
+
+test "an outdated page is caught even if the index is just as outdated" {
+  stale = files_before_a_commit()
+  for name in ["db/index", "db/pages"] { Fs.files[name] = stale[name] }
+  expect read_text(open("db"), 0) == "newest"
+  expect Operator.events is [:index_caught_up(1), :repaired(Repair { damage: :outdated(3), .. })]
+}
+
+test "an unfinished commit is dropped" {
+  stale = files_before_a_commit()
+  for name in ["db/index", "db/pages"] { Fs.files[name] = stale[name] }
+  _ = Fs.files["db/log"].pop()
+  expect read_text(open("db"), 0) == "one two three"
+  expect Fs.files == stale and Operator.events == [:dropped_unfinished_commit]
+}
+
+test "a damaged commit isn't dropped if the index is outdated or missing too" {
+  stale = files_before_a_commit()
+  Fs.files["db/index"] = each(stale["db/index"], [])
+  Fs.files["db/log"][stale["db/log"].size + 12] ^= 1
+  damaged = copy Fs.files
+  expect open("db") fails Refusal.index_and_log_lost
+  expect Fs.files == damaged
+}
+
+test "a store whose log is missing or outdated still reads and writes" {
+  stale = files_before_a_commit()
+  if each(true, false) { Fs.files["db/log"] = stale["db/log"] } else { io.remove("db/log") }
+  var db = open("db")
+  expect Operator.events == [:log_damaged]
+  write_text(edit db, 1, "later")
+  _ = take db
+  reopened = open("db")
+  expect read_text(reopened, 0) == "newest" and read_text(reopened, 1) == "later"
+}
+
+test "the log alone is enough to get every page back" {
+  _ = two_pages()
+  healthy = copy Fs.files
+  io.remove("db/index")
+  io.remove("db/pages")
+  _ = open("db")
+  expect Fs.files == healthy
+}

@@ -1,0 +1,92 @@
+// Opens a store, and brings it back after a crash or the loss of its index.
+//
+// A commit syncs the log, then writes its pages, and then saves the index. So whole commits past
+// the index's end are finished here, and a part of one was never acknowledged and is dropped.
+part of store
+
+pub fn open(folder: Path) -> Store {
+  if not has_store(folder) { fail Refusal.not_a_store }
+  lock = io.lock("{folder}/")
+  log = log_file.open("{folder}/log")
+  header = log.header() catch io.Error { reason: :other, .. } { none }
+  saved = read_index(folder)
+  index = starting_index(saved, header) else fail Refusal.index_and_log_lost
+  if header != index.header or log.size() < index.log_end { Operator.tell(:log_damaged) }
+
+  var store = Store { folder, lock, pages: page_file.open("{folder}/pages"), log, index }
+  if store.log.size() > store.index.log_end { store.recover(had_index: saved is not none) }
+  store
+}
+
+fn read_index(folder: Path) -> Index? {
+  saved = io.read("{folder}/index") catch io.Error { reason: :missing | :other, .. } { return none }
+  page_index.decode(saved)
+}
+
+// The saved index stands unless the log is of a later generation. An empty one is then filled from
+// the log.
+fn starting_index(saved: Index?, header: Header?) -> Index? {
+  found = header else return saved
+  if saved is some(index) and index.header.generation >= found.generation {
+    saved
+  } else {
+    Index(found)
+  }
+}
+
+fn Store.recover(edit self, had_index: Bool) {
+  is_rebuild = @index.log_end == 0
+  (commits, touched) = @catch_up()
+  has_tail = @index.log_end < @log.size()
+
+  // Damage in the log looks just like an unfinished commit, but dropping it would lose saved work.
+  if has_tail and not had_index { fail Refusal.index_and_log_lost }
+  if (has_tail or is_rebuild) and @has_page_ahead() { fail Refusal.index_and_log_lost }
+
+  if has_tail {
+    @log.cut_to(@index.log_end)
+    Operator.tell(:dropped_unfinished_commit)
+  }
+
+  // Whoever wrote these commits may have been killed before syncing them.
+  @log.sync()
+  if is_rebuild {
+    Operator.tell(:index_rebuilt)
+  } else if commits > 0 {
+    Operator.tell(:index_caught_up(commits))
+  }
+
+  for number in touched {
+    _ = @read(number) catch loss { Operator.tell(:lost(loss)) }
+  }
+
+  @save_index()
+}
+
+// Adds the log's later commits to the index. Returns how many there were, and their pages.
+fn Store.catch_up(edit self) -> (Int, Set<PageNumber>) {
+  var commits = 0, touched = Set<PageNumber>(), all_follow = true
+  (generation, start) = (@index.header.generation, @index.log_end)
+  @index.log_end = @log.each_commit(generation, start, links => {
+    commits += 1
+    for link in links {
+      if not @index.add(link) { all_follow = false }
+      touched.add(link.record.stamp.number)
+    }
+  })
+
+  if not all_follow { fail Refusal.index_and_log_lost }
+  (commits, touched)
+}
+
+// Whether some page on disk shows a commit that the index doesn't have.
+fn Store.has_page_ahead(self) -> Bool {
+  for number in 0..@pages.count() {
+    bytes = @pages.read(number) catch io.Error { reason: :other, .. } { continue }
+    found = page.decode(bytes) else continue
+    entry = @index.chains.get(found.number) else return true
+    if found.version > entry.stamp.version { return true }
+  }
+
+  false
+}
