@@ -14,10 +14,12 @@ const frame_head_size = checksum_size + 2
 // `generation` starts at 1, and goes up each time that the log is replaced.
 pub data Header { generation: u64, chain_limit: Limit }
 
-type Item = header(Header) | record(Record) | commit
+// A commit's mark has the sum of its records' checksums. A power cut can leave a mix of frames from
+// two attempts at the same place, and that mustn't pass for a commit.
+type Item = header(Header) | record(Record) | commit(sum: u64)
 Item is Bytes { is_saved = true }
 
-data Frame { item: Item, end: Size }
+data Frame { item: Item, checksum: u64, end: Size }
 
 // The header has to be read before its generation is known.
 fn checksum_seed(generation: u64, position: Size) -> u64 {
@@ -25,11 +27,11 @@ fn checksum_seed(generation: u64, position: Size) -> u64 {
 }
 
 // Frames that are yet to be written to a log. `end` is where the next one will go.
-pub type Batch { generation: u64, pub readonly end: Size, frames: List<u8> = [] }
+pub type Batch { generation: u64, pub readonly end: Size, frames: List<u8> = [], sum: u64 = 0 }
 
 pub fn Batch.for_new_log(header: Header) -> Batch {
   var batch = Batch { generation: header.generation, end: 0 }
-  batch.add(:header(header))
+  _ = batch.add(:header(header))
   batch
 }
 
@@ -37,21 +39,28 @@ pub fn Batch.at(generation: u64, position: Size) -> Batch { Batch { generation, 
 
 pub fn Batch.add_record(edit self, record: Record) -> Link {
   position = @end
-  @add(:record(record))
+  checksum = @add(:record(record))
+  @sum = @sum +% checksum
   Link { position, record }
 }
 
-pub fn Batch.end_commit(edit self) { @add(:commit) }
+pub fn Batch.end_commit(edit self) {
+  _ = @add(:commit(@sum))
+  @sum = 0
+}
 
 // Returns the bytes that were added since the last call.
 pub fn Batch.drain(edit self) -> List<u8> { replace(edit @frames, []) }
 
-fn Batch.add(edit self, item: Item) {
+// Returns the frame's checksum.
+fn Batch.add(edit self, item: Item) -> u64 {
   payload = bytes.encode(item)
   body = concat([u16(payload.size).le_bytes(), payload])
-  @frames.put_le64(xxh.xxh64(body, checksum_seed(@generation, @end)))
+  checksum = xxh.xxh64(body, checksum_seed(@generation, @end))
+  @frames.put_le64(checksum)
   @frames.extend(body)
   @end += checksum_size + body.size
+  checksum
 }
 
 pub type LogFile { appender: io.Appender }
@@ -81,7 +90,8 @@ fn LogFile.frame_at(self, generation: u64, position: Size) -> Frame? {
   frame = try @appender.file.read_exact(position, frame_size)
   checksum = xxh.xxh64(frame[checksum_size..], checksum_seed(generation, position))
   if frame.load_le64(0) != checksum { return none }
-  Frame { item: try bytes.try_decode<Item>(frame[frame_head_size..]), end: position + frame_size }
+  item = try bytes.try_decode<Item>(frame[frame_head_size..])
+  Frame { item, checksum, end: position + frame_size }
 }
 
 pub fn LogFile.header(self) -> Header? {
@@ -97,14 +107,18 @@ pub fn LogFile.record_at(self, generation: u64, position: Size) -> Record? {
 // Passes on each whole commit from `start` on, until the log ends or is damaged. Returns where the
 // last of them ends.
 pub fn LogFile.each_commit(self, generation: u64, start: Size, handle: fn([Link])) -> Size {
-  var links = List<Link>(), position = start, committed_end = start
+  var links = List<Link>(), sum = u64(0), position = start, committed_end = start
   while @frame_at(generation, position) is some(frame) {
     match frame.item {
       :header(_) => committed_end = frame.end
-      :record(record) => links.push(Link { position, record })
-      :commit => {
+      :record(record) => {
+        links.push(Link { position, record })
+        sum = sum +% frame.checksum
+      }
+      :commit(expected_sum) => {
+        if sum != expected_sum { break }
         handle(links)
-        links.clear()
+        (links, sum) = ([], 0)
         committed_end = frame.end
       }
     }

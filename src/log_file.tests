@@ -60,3 +60,12 @@ test "a log that lost its end takes new records where the index expects them" {
   log.append(batch)
   expect log.record_at(1, 500) == link.record
 }
+
+test "a mix of two attempts at a commit isn't a commit" {
+  Sample { log, links, first_end } = sample()
+  var other_attempt = Batch.at(1, first_end)
+  _ = other_attempt.add_record(image_of(3))
+  expect other_attempt.end == links[2].position
+  Fs.files["log"][first_end..links[2].position].copy_from(other_attempt.drain())
+  expect committed(log) == ([links[0]], first_end)
+}
