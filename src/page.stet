@@ -26,7 +26,7 @@ pub type Content = List<u8> where it.size <= capacity
 pub data Page { number: PageNumber, version: u64, content: Content }
 
 // What identifies one version of one page.
-pub data Stamp { number: PageNumber, version: u64, checksum: u64 }
+pub data Stamp { number: PageNumber, version: u64, content_size: u16, checksum: u64 }
 
 // Why a page failed its check.
 pub type Damage =
@@ -66,7 +66,12 @@ pub fn Page.encode(self) -> List<u8> {
 }
 
 pub fn Page.stamp(self) -> Stamp {
-  Stamp { number: @number, version: @version, checksum: @encode().load_le64(0) }
+  Stamp {
+    number: @number,
+    version: @version,
+    content_size: u16(@content.size),
+    checksum: @encode().load_le64(0),
+  }
 }
 
 // Returns the page in these bytes if they're consistent in themselves. It may still be the wrong

@@ -43,6 +43,10 @@ pub fn create(folder: Path, chain_limit: Limit) {
 
 pub fn Store.page_count(self) -> u32 { u32(@index.chains.size) }
 
+pub fn Store.is_empty_page(self, number: PageNumber) -> Bool {
+  @index.chains[number].stamp.content_size == 0
+}
+
 // Checks the page as it is on disk, and repairs nothing.
 pub fn Store.check(self, number: PageNumber) -> Verdict {
   bytes = @pages.read(number) catch _ { return :damaged(:unreadable) }
@@ -93,7 +97,8 @@ pub fn Store.commit(edit self, contents: Map<PageNumber, Content>) {
   for number in contents.keys().sorted() {
     var after = Page { number, version: 1, content: contents[number] }
     if @index.chains.get(number) is some(entry) {
-      before = @read(number).content
+      // An empty page isn't read, so it can be reused even if it's lost.
+      before: Content = if @is_empty_page(number) { [] } else { @read(number).content }
       if before == after.content { continue }
       after.version = entry.stamp.version + 1
       records.push(entry.next_record(before, after, @index.header.chain_limit))
