@@ -1,0 +1,37 @@
+fn entry(key: Str, value: Str) -> Entry { Entry { key: copy key.bytes, value: copy value.bytes } }
+
+test "a node reads back, and has the size that splitting counts on" (node: Node) {
+  bytes = encode(node.kind, node.entries)
+  expect decode(bytes) == node
+  expect bytes.size == kind_size + node.entries.sum(each => each.encoded_size())
+}
+
+test "sizes are right where a prefix grows" {
+  long = entry("", "x".repeat(each(127, 128, 16_383, 16_384)))
+  expect encode(:leaf, [long]).size == kind_size + long.encoded_size()
+}
+
+test "a split keeps every entry in order, in nodes that fit" (node: Node, room: u8) {
+  max_bytes = Int(room) + 2
+  groups = node.split(max_bytes)
+  expect groups.flat_map(group => copy group) == node.entries
+  if encode(node.kind, node.entries).size <= max_bytes { expect groups.size <= 1 }
+  if node.kind is :branch { expect groups.size <= node.entries.size.ceil_div(2) }
+  for group in groups {
+    expect not group.is_empty()
+    expect encode(node.kind, group).size <= max_bytes
+      or group.size <= (if node.kind is :branch { 2 } else { 1 })
+  }
+}
+
+test "edits add, replace and delete, and the last for a key wins" {
+  edits = [
+    Edit { key: ['a'], value: ['1'] },
+    Edit { key: ['b'], value: none },
+    Edit { key: ['c'], value: none },
+    Edit { key: ['c'], value: ['2'] },
+    Edit { key: ['d'], value: none },
+  ]
+  expect merge([entry("b", "0"), entry("c", "0"), entry("e", "0")], edits)
+    == [entry("a", "1"), entry("c", "2"), entry("e", "0")]
+}
