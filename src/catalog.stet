@@ -1,0 +1,138 @@
+// The catalog: a sorted map from keys to values, as a B+ tree whose nodes are blobs.
+//
+// A branch has an entry for each child, with the least key that the child may hold and the number
+// of its first page. The first child also takes every lesser key, so its own key is never used. A
+// node is removed when it's empty, and isn't merged before that.
+import ./blobs { Draft }
+import ./events { Loss }
+import ./node { Edit, Entry, Node }
+import ./page { PageNumber }
+import ./store { Store }
+
+const root_page: PageNumber = 0
+
+data Stored { pages: List<PageNumber>, node: Node }
+
+// A new store has no pages, and reads as an empty root.
+fn read_node(db: Store, first: PageNumber) -> Stored {
+  if db.page_count() == 0 {
+    return Stored { pages: [], node: Node { kind: :leaf, entries: [] } }
+  }
+
+  blob = blobs.read(db, first)
+  decoded = node.decode(blob.bytes) else panic("pages that passed their checks hold a node")
+  Stored { pages: blob.pages, node: decoded }
+}
+
+fn child_page(child: Entry) -> PageNumber { child.value.load_le32(0) }
+
+// Returns the position of the child that would hold this key.
+fn child_for(children: [Entry], key: [u8]) -> Int {
+  children[1..].partition_point(child => child.key <= key)
+}
+
+pub fn get(db: Store, key: [u8]) -> List<u8>? {
+  var current = read_node(db, root_page).node
+  while current.kind is :branch {
+    current = read_node(db, child_page(current.entries[child_for(current.entries, key)])).node
+  }
+
+  current.entries.first_where(entry => entry.key == key)?.value
+}
+
+// The keys from `from` up to, but not including, `to`.
+pub data KeyRange { from: List<u8> = [], to: List<u8>? = none }
+
+fn KeyRange.ends_by(self, key: [u8]) -> Bool { @to is some(to) and to <= key }
+
+// Passes on the entries in order. It carries on past pages that are lost, and returns those.
+pub fn scan(db: Store, range: KeyRange, handle: fn(Entry)) -> List<Loss> {
+  var losses = List<Loss>(), pending: List<PageNumber> = [root_page]
+  while pending.pop() is some(first) {
+    stored = read_node(db, first) catch loss {
+      losses.push(loss)
+      continue
+    }
+
+    Node { kind, entries } = stored.node
+    match kind {
+      :leaf => for entry in entries {
+        if range.from <= entry.key and not range.ends_by(entry.key) { handle(entry) }
+      }
+      :branch => for at in reverse child_for(entries, range.from)..entries.size {
+        if at == 0 or not range.ends_by(entries[at].key) { pending.push(child_page(entries[at])) }
+      }
+    }
+  }
+
+  losses
+}
+
+// Makes all of these edits in one commit. Of several to one key, the last wins.
+pub fn apply(edit db: Store, take edits: List<Edit>) {
+  edits.sort_with((a, b) => a.key < b.key)
+  var draft = Draft(db)
+  root = read_node(db, root_page)
+  empty_leaf = node.encode(:leaf, [])
+
+  // A new store's root has to take its page before any child does.
+  root_pages: List<PageNumber> = if root.pages.is_empty() {
+    [draft.write([], empty_leaf)]
+  } else {
+    root.pages
+  }
+
+  // The root stays where it is, so the tree grows by moving the root's entries down a level.
+  var top = edited(db, edit draft, root.node, edits)
+  while top.split(blobs.bytes_per_page).size > 1 {
+    top = Node { kind: :branch, entries: place(edit draft, [], top) }
+  }
+
+  root_bytes = if top.entries.is_empty() { empty_leaf } else { node.encode(top.kind, top.entries) }
+  _ = draft.write(root_pages, root_bytes)
+  db.commit(draft.contents)
+}
+
+// Returns the node after these edits, which may leave it empty or too large. Its changed
+// descendants are put in the draft.
+fn edited(db: Store, edit draft: Draft, parent: Node, edits: [Edit]) -> Node {
+  if parent.kind is :leaf {
+    return Node { kind: :leaf, entries: node.merge(parent.entries, edits) }
+  }
+
+  var children = List<Entry>(), rest = edits
+  for at, child in parent.entries {
+    own = if parent.entries.get(at + 1) is some(next) {
+      rest.partition_point(change => change.key < next.key)
+    } else {
+      rest.size
+    }
+
+    if own == 0 {
+      children.push(child)
+      continue
+    }
+
+    stored = read_node(db, child_page(child))
+    changed = edited(db, edit draft, stored.node, rest[..own])
+    var replacements = place(edit draft, stored.pages, changed)
+    if not replacements.is_empty() { replacements[0].key = child.key }
+    children.append(replacements)
+    rest = rest[own..]
+  }
+
+  Node { kind: :branch, entries: children }
+}
+
+// Writes the entries as however many nodes they need, and returns a parent's entries for those.
+fn place(edit draft: Draft, old_pages: [PageNumber], changed: Node) -> List<Entry> {
+  if changed.entries.is_empty() { draft.free(old_pages) }
+
+  var children = List<Entry>()
+  for at, group in changed.split(blobs.bytes_per_page) {
+    first = draft.write(if at == 0 { old_pages } else { [] }, node.encode(changed.kind, group))
+    children.push(Entry { key: group[0].key, value: copy first.le_bytes()[..] })
+  }
+
+  children
+}
