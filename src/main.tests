@@ -1,5 +1,7 @@
 // These tests run the real main on a simulated machine.
-import server/scenarios { CommandResult, read_file_bytes, run_command, write_file }
+import server/scenarios {
+  CommandResult, check_all_or_nothing, check_concurrent, read_file_bytes, run_command, write_file,
+}
 
 // The store has one page, which is at version 2: an image and one change.
 fn with_catalog(scene: fn()) {
@@ -78,5 +80,35 @@ test "a request that needs a lost page reports the broken chain" with scenarios 
     for command in ["get M31", "scan", "put M1 crab"] {
       expect run_command("db {command}") == refused(3, message)
     }
+  })
+}
+
+// These split the root, so the commit changes several pages.
+const large_rows: Text = "A\t{"a".repeat(3000)}\nZ\t{"z".repeat(3000)}\n"
+
+test "whatever fails, a commit is saved whole or not at all" with scenarios {
+  with_catalog(() => check_all_or_nothing("db load", input: large_rows, reads: ["db scan"]))
+}
+
+test "whatever fails during a repair, nothing is lost" with scenarios {
+  with_catalog(() => {
+    flip_bit("pages", 100)
+    check_all_or_nothing("db get M31", reads: ["db scan"])
+  })
+}
+
+table Concurrent | arguments: Str {
+  put            | "db put M31 barred"
+  delete         | "db delete M87"
+  scan           | "db scan"
+}
+
+test "two commands that meet a bad page at once act as if one ran after the other" (
+  first: Concurrent,
+  second: Concurrent,
+) with scenarios {
+  with_catalog(() => {
+    flip_bit("pages", 100)
+    check_concurrent(first.arguments, second.arguments, reads: ["db scan"])
   })
 }
