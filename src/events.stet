@@ -24,6 +24,7 @@ pub type Event =
   | repaired(Repair)
   | lost(Loss)
   | write_deferred(reason: Text)
+  | compaction_deferred(reason: Text)
   | index_rebuilt
   | index_caught_up(commits: Int)
   | dropped_unfinished_commit
@@ -37,6 +38,7 @@ pub Event is Shown {
           + "{version - changes} and {Int(changes).with_noun("change", "changes")}"
       :lost(loss) => "{loss}"
       :write_deferred(reason) => "a write failed, but the log has its data: {reason}"
+      :compaction_deferred(reason) => "the log wasn't compacted: {reason}"
       :index_rebuilt => "rebuilt the index from the log"
       :index_caught_up(commits) =>
         "brought the index up to date with {commits.with_noun("commit", "commits")} from the log"

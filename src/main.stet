@@ -22,6 +22,7 @@ type Command =
   | delete(key: Text)  // remove a key, if it's there
   | load  // set keys in one commit, from lines of KEY, a tab and VALUE on standard input
   | scan(ScanOptions)  // print keys and values in order
+  | compact  // shrink the log to one fresh image of each page
 
 data InitOptions {
   chain_limit: u32 = 16,  // the most changes that may follow a page's image
@@ -59,6 +60,11 @@ fn run(folder: Path, command: Command) -> Outcome {
     :delete(key) => change(folder, [Edit { key: typed(key), value: none }])
     :load => change(folder, rows.parse(io.read_stdin()))
     :scan(options) => scan(folder, options)
+    :compact => {
+      var db = store.open(folder)
+      db.compact()
+      Outcome {}
+    }
   }
 }
 

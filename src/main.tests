@@ -90,10 +90,11 @@ test "whatever fails, a commit is saved whole or not at all" with scenarios {
   with_catalog(() => check_all_or_nothing("db load", input: large_rows, reads: ["db scan"]))
 }
 
-test "whatever fails during a repair, nothing is lost" with scenarios {
+test "whatever fails during a repair or upkeep, nothing is lost" with scenarios {
+  command = each("db get M31", "db compact")
   with_catalog(() => {
     flip_bit("pages", 100)
-    check_all_or_nothing("db get M31", reads: ["db scan"])
+    check_all_or_nothing(command, reads: ["db scan"])
   })
 }
 
@@ -101,6 +102,7 @@ table Concurrent | arguments: Str {
   put            | "db put M31 barred"
   delete         | "db delete M87"
   scan           | "db scan"
+  compact        | "db compact"
 }
 
 test "two commands that meet a bad page at once act as if one ran after the other" (

@@ -1,6 +1,6 @@
 // A store of numbered pages, which checks each one that it reads, and rebuilds one that fails.
 // It's a folder with three files: pages, log and index.
-part recovery
+part recovery, upkeep
 
 import io
 import ./chain { Break, Chain, Limit, Record }
@@ -109,7 +109,9 @@ pub fn Store.commit(edit self, contents: Map<PageNumber, Content>) {
     changed.push(after)
   }
 
+  earlier_log_end = @index.log_end
   @save(records, changed)
+  @compact_if_due(earlier_log_end)
 }
 
 fn Store.save(edit self, records: [Record], changed: [Page]) {
