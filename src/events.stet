@@ -23,12 +23,14 @@ pub Loss is Shown {
 pub type Event =
   | repaired(Repair)
   | lost(Loss)
+  | chain_broken(Break)
   | write_deferred(reason: Text)
   | compaction_deferred(reason: Text)
   | index_rebuilt
   | index_caught_up(commits: Int)
   | dropped_unfinished_commit
   | log_damaged
+  | log_replaced
 
 pub Event is Shown {
   fn text(self) -> Text {
@@ -37,6 +39,8 @@ pub Event is Shown {
         "repaired page {number}: {damage}; rebuilt version {version} from the image of version "
           + "{version - changes} and {Int(changes).with_noun("change", "changes")}"
       :lost(loss) => "{loss}"
+      :chain_broken(broken) =>
+        "page {broken.number} is sound, but needs a fresh image, as its chain is broken: {broken}"
       :write_deferred(reason) => "a write failed, but the log has its data: {reason}"
       :compaction_deferred(reason) => "the log wasn't compacted: {reason}"
       :index_rebuilt => "rebuilt the index from the log"
@@ -44,6 +48,7 @@ pub Event is Shown {
         "brought the index up to date with {commits.with_noun("commit", "commits")} from the log"
       :dropped_unfinished_commit => "dropped an unfinished commit from the end of the log"
       :log_damaged => "the log is damaged, so some chains may be broken until the next scrub"
+      :log_replaced => "replaced the damaged log with a fresh image of each page"
     }
   }
 }

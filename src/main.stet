@@ -22,6 +22,7 @@ type Command =
   | delete(key: Text)  // remove a key, if it's there
   | load  // set keys in one commit, from lines of KEY, a tab and VALUE on standard input
   | scan(ScanOptions)  // print keys and values in order
+  | scrub  // check every page and chain, and mend each from the other
   | compact  // shrink the log to one fresh image of each page
 
 data InitOptions {
@@ -60,6 +61,7 @@ fn run(folder: Path, command: Command) -> Outcome {
     :delete(key) => change(folder, [Edit { key: typed(key), value: none }])
     :load => change(folder, rows.parse(io.read_stdin()))
     :scan(options) => scan(folder, options)
+    :scrub => scrub(folder)
     :compact => {
       var db = store.open(folder)
       db.compact()
@@ -89,6 +91,13 @@ fn scan(folder: Path, options: ScanOptions) -> Outcome {
   losses = catalog.scan(store.open(folder), range, entry => output.extend(rows.line_of(entry)))
   for loss in losses { Operator.tell(:lost(loss)) }
   Outcome { output, exit_code: if losses.is_empty() { 0 } else { exit_data_lost } }
+}
+
+fn scrub(folder: Path) -> Outcome {
+  var db = store.open(folder)
+  store.Scrubbed { sound, repaired, reimaged, lost } = db.scrub()
+  summary = "pages: {sound} sound, {repaired} repaired, {reimaged} reimaged, {lost} lost\n"
+  Outcome { output: summary.into_bytes(), exit_code: if lost == 0 { 0 } else { exit_data_lost } }
 }
 
 fn main() -> u8 {

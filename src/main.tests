@@ -80,6 +80,11 @@ test "a request that needs a lost page reports the broken chain" with scenarios 
     for command in ["get M31", "scan", "put M1 crab"] {
       expect run_command("db {command}") == refused(3, message)
     }
+
+    expect run_command("db scrub") == CommandResult {
+      ..refused(3, message),
+      stdout: "pages: 0 sound, 0 repaired, 0 reimaged, 1 lost\n",
+    }
   })
 }
 
@@ -91,10 +96,17 @@ test "whatever fails, a commit is saved whole or not at all" with scenarios {
 }
 
 test "whatever fails during a repair or upkeep, nothing is lost" with scenarios {
-  command = each("db get M31", "db compact")
+  command = each("db get M31", "db compact", "db scrub")
   with_catalog(() => {
     flip_bit("pages", 100)
     check_all_or_nothing(command, reads: ["db scan"])
+  })
+}
+
+test "whatever fails while a scrub mends a chain, nothing is lost" with scenarios {
+  with_catalog(() => {
+    flip_bit("log", 60)
+    check_all_or_nothing("db scrub", reads: ["db scan"])
   })
 }
 
@@ -103,6 +115,7 @@ table Concurrent | arguments: Str {
   delete         | "db delete M87"
   scan           | "db scan"
   compact        | "db compact"
+  scrub          | "db scrub"
 }
 
 test "two commands that meet a bad page at once act as if one ran after the other" (

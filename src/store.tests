@@ -182,3 +182,30 @@ test "the log is kept while a page is lost, and commits go on" {
   churn(edit db)
   expect db.index.header.generation == 1 and Operator.events is [:compaction_deferred(_)]
 }
+
+test "a scrub mends a page from its chain, and a chain from its page" {
+  position = two_pages().index.chains[1].head
+  Fs.files["db/log"][position] ^= 1
+  Fs.files["db/pages"][0] ^= 1
+  var db = open("db")
+  expect db.scrub() == Scrubbed { repaired: 1, reimaged: 1 }
+  expect db.scrub() == Scrubbed { sound: 2 }
+  expect Operator.events is [:repaired(_), :chain_broken(Break { number: 1, .. }), :log_replaced]
+}
+
+test "whichever byte of the log is damaged, a scrub makes it whole" {
+  set_time_limit(120s)
+  _ = two_pages()
+  healthy = copy Fs.files
+  for at in 0..healthy["db/log"].size {
+    for name, bytes in healthy { Fs.files[name] = bytes }
+    Fs.files["db/log"][at] ^= 1
+    var db = open("db")
+    expect db.scrub().lost == 0
+    _ = take db
+
+    for name in ["db/index", "db/pages"] { Fs.files[name] = [] }
+    reopened = open("db")
+    expect read_text(reopened, 0) == "one two three" and read_text(reopened, 1) == "other"
+  }
+}

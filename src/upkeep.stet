@@ -34,3 +34,57 @@ fn Store.compact_if_due(edit self, earlier_log_end: Size) {
   if earlier_log_end / budget == @index.log_end / budget { return }
   @compact() catch e { Operator.tell(:compaction_deferred("{e}")) }
 }
+
+// Counts of pages. One that's `reimaged` was sound, but its chain was broken.
+pub data Scrubbed { sound: Int = 0, repaired: Int = 0, reimaged: Int = 0, lost: Int = 0 }
+
+// Checks every page and every chain, and mends each from the other. Requests read a chain only to
+// repair its page, so this is what finds a broken one before it's needed.
+pub fn Store.scrub(edit self) -> Scrubbed {
+  var counts = Scrubbed {}, images = List<Record>(), reimaged = List<Page>()
+  for number in 0..@page_count() {
+    was_sound = @check(number) is :sound(_)
+    current = @read(number) catch loss {
+      Operator.tell(:lost(loss))
+      counts.lost += 1
+      continue
+    }
+
+    if not was_sound {
+      counts.repaired += 1
+    } else if @chain_break(number) is some(broken) {
+      Operator.tell(:chain_broken(broken))
+      after = Page { ..current, version: current.version + 1 }
+      images.push(chain.image_record(after, @index.chains[number].head))
+      reimaged.push(after)
+      counts.reimaged += 1
+    } else {
+      counts.sound += 1
+    }
+  }
+
+  @save(images, reimaged)
+
+  // Damage that no chain runs through would still stop the index from being rebuilt.
+  if counts.lost == 0 and not @is_log_whole() {
+    @compact()
+    Operator.tell(:log_replaced)
+  }
+
+  counts
+}
+
+// Returns why the page couldn't be rebuilt, if it couldn't.
+pub fn Store.chain_break(self, number: PageNumber) -> Break? {
+  _ = @rebuild(number) catch broken { return broken }
+  none
+}
+
+fn Store.is_log_whole(self) -> Bool {
+  {
+    end = @log.each_commit(@index.header.generation, 0, _ => {})
+    end == @index.log_end and @log.header() == @index.header
+  } catch io.Error { reason: :other, .. } {
+    false
+  }
+}
