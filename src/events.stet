@@ -31,6 +31,7 @@ pub type Event =
   | dropped_unfinished_commit
   | log_damaged
   | log_replaced
+  | injected(fault: Text)
 
 pub Event is Shown {
   fn text(self) -> Text {
@@ -49,6 +50,7 @@ pub Event is Shown {
       :dropped_unfinished_commit => "dropped an unfinished commit from the end of the log"
       :log_damaged => "the log is damaged, so some chains may be broken until the next scrub"
       :log_replaced => "replaced the damaged log with a fresh image of each page"
+      :injected(fault) => "injected a fault: {fault}"
     }
   }
 }

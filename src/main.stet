@@ -1,10 +1,13 @@
 // pagemend DIR COMMAND
 import cli
 import io
+import random
 import system
 import ./catalog { KeyRange }
 import ./events { Event, Loss, Operator }
+import ./faults { Fault }
 import ./node { Edit }
+import ./page { PageNumber }
 import ./rows
 import ./store
 
@@ -24,6 +27,8 @@ type Command =
   | scan(ScanOptions)  // print keys and values in order
   | scrub  // check every page and chain, and mend each from the other
   | compact  // shrink the log to one fresh image of each page
+  // damage a page (flip, zero, tear, misdirect, stale) or its chain (record, image)
+  | inject(fault: Fault, page: PageNumber, InjectOptions)
 
 data InitOptions {
   chain_limit: u32 = 16,  // the most changes that may follow a page's image
@@ -34,10 +39,16 @@ data ScanOptions {
   to: Text?,    // stop before this key
 }
 
+data InjectOptions {
+  allow_loss: Bool,  // go ahead even if the page could then never be rebuilt
+}
+
 Options is cli.Cli { folder as "DIR", command as "COMMAND" }
 
 // The output is printed once the store is closed, so that a slow reader holds nobody up.
 data Outcome { output: List<u8> = [], exit_code: u8 = 0 }
+
+type NoSuchPage { number: PageNumber }
 
 type StandardError {}
 
@@ -67,7 +78,20 @@ fn run(folder: Path, command: Command) -> Outcome {
       db.compact()
       Outcome {}
     }
+    :inject(fault, number, options) => {
+      var rng = random.new(fresh_seed())
+      faults.inject(open_with_page(folder, number), fault, number, edit rng, options.allow_loss)
+      Outcome {}
+    }
   }
+}
+
+fn fresh_seed() -> u64 { Random.bytes(8).load_le64(0) }
+
+fn open_with_page(folder: Path, number: PageNumber) -> store.Store {
+  db = store.open(folder)
+  if number >= db.page_count() { fail NoSuchPage { number } }
+  db
 }
 
 fn change(folder: Path, take edits: List<Edit>) -> Outcome {
@@ -111,6 +135,8 @@ fn main() -> u8 {
           refusal.message,
         )
         rows.BadRow(problem) => stop(exit_failed, "{problem}")
+        NoSuchPage(missing) => stop(exit_failed, "there's no page {missing.number}")
+        faults.CannotInject(problem) => stop(exit_failed, problem.message)
         io.Error(problem) => stop(exit_failed, problem.unquoted())
       }
     }

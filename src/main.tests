@@ -88,6 +88,20 @@ test "a request that needs a lost page reports the broken chain" with scenarios 
   })
 }
 
+test "a fault is injected by one command, and repaired by the next" with scenarios {
+  with_catalog(() => {
+    expect run_command("db inject zero 1") == refused(2, "there's no page 1")
+    expect run_command("db inject zero 0")
+      == CommandResult { stderr: "pagemend: injected a fault: zeroed page 0\n" }
+    expect run_command("db scrub").stdout == "pages: 0 sound, 1 repaired, 0 reimaged, 0 lost\n"
+
+    expect run_command("db inject image 0").exit_code == 0
+    expect run_command("db inject flip 0").exit_code == 2
+    expect run_command("db inject flip 0 --allow-loss").exit_code == 0
+    expect run_command("db get M31").exit_code == 3
+  })
+}
+
 // These split the root, so the commit changes several pages.
 const large_rows: Text = "A\t{"a".repeat(3000)}\nZ\t{"z".repeat(3000)}\n"
 

@@ -3,7 +3,7 @@
 part recovery, upkeep
 
 import io
-import ./chain { Break, Chain, Limit, Record }
+import ./chain { Break, Chain, Limit, Link, Record }
 import ./events { Loss, Operator, Repair }
 import ./log_file { Batch, Header, LogFile }
 import ./page { Content, Damage, Page, PageNumber, Verdict }
@@ -18,7 +18,7 @@ pub table Refusal    | message: Str {
 
 // Other runs wait until it's dropped.
 pub type Store {
-  folder: Path,
+  pub readonly folder: Path,
   lock: io.Lock,
   pub readonly pages: PageFile,
   log: LogFile,
@@ -84,6 +84,11 @@ fn Store.repair(self, number: PageNumber, damage: Damage) -> Page fails Loss {
 // Rebuilds the page from the log, and writes nothing.
 pub fn Store.rebuild(self, number: PageNumber) -> Page fails Break {
   @index.chains[number].rebuild(position => @record_at(position))
+}
+
+// Returns the page's last image and the changes since.
+pub fn Store.links(self, number: PageNumber) -> List<Link> fails Break {
+  @index.chains[number].follow(position => @record_at(position))
 }
 
 // A record on a bad sector breaks its chain just as a damaged one does.

@@ -59,7 +59,7 @@ test "a rebuilt page is served even if it can't be written back" {
 
 test "a broken chain is reported, and other pages are still repaired" {
   db = two_pages()
-  link = db.index.chains[0].follow(at => db.record_at(at))[each(0..3)]
+  link = db.links(0)[each(0..3)]
   Fs.files["db/log"][link.position + 12] ^= 1
   Fs.files["db/pages"].fill(0)
   version = link.record.stamp.version

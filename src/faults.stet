@@ -1,0 +1,92 @@
+// Damages a store on purpose, in the ways that disks do.
+import io
+import random { Rng }
+import ./chain { Chain }
+import ./events { Operator }
+import ./page { Page, PageNumber }
+import ./store { Store }
+
+pub table Fault | description: Str {
+  flip          | "flipped a bit in page"
+  zero          | "zeroed page"
+  tear          | "garbled the second half of page"
+  misdirect     | "wrote its neighbor over page"
+  stale         | "put back the previous version of page"
+  record        | "damaged the newest log record of page"
+  image         | "damaged the last image of page"
+}
+
+pub table CannotInject | message: Str {
+  no_neighbor          | "there's no other page to write over this one"
+  no_earlier_version   | "the log has no earlier version of this page"
+  chain_broken         | "this page's chain is already broken"
+  would_lose_page      | "that would destroy a page's only good copy; scrub the store first"
+}
+
+// Unless `allows_loss`, it leaves either the page or its chain sound.
+pub fn inject(
+  db: Store,
+  fault: Fault,
+  number: PageNumber,
+  edit rng: Rng,
+  allows_loss: Bool = false,
+) {
+  is_in_log = fault is :record | :image
+  has_other_copy = if is_in_log {
+    db.check(number) is :sound(_)
+  } else {
+    db.chain_break(number) is none
+  }
+
+  if not has_other_copy and not allows_loss { fail CannotInject.would_lose_page }
+
+  match fault {
+    :flip => {
+      var bytes = db.read(number).encode()
+      (at, bit) = (rng.below(page.size), rng.below(8))
+      bytes[at] ^= u8(1) << bit
+      overwrite_page(db, number, bytes)
+    }
+    :zero => overwrite_page(db, number, List.filled(page.size, u8(0)))
+    :tear => {
+      half = page.size / 2
+      overwrite_page(db, number, db.read(number).encode()[..half] + rng.bytes(half))
+    }
+    :misdirect => {
+      if db.page_count() == 1 { fail CannotInject.no_neighbor }
+      overwrite_page(db, number, db.read((number + 1) % db.page_count()).encode())
+    }
+    :stale => {
+      earlier = previous_version(db, number) else fail CannotInject.no_earlier_version
+      overwrite_page(db, number, earlier.encode())
+    }
+    :record => damage_record(db, db.index.chains[number].head)
+    :image => {
+      links = db.links(number) catch _ { fail CannotInject.chain_broken }
+      damage_record(db, links[0].position)
+    }
+  }
+
+  Operator.tell(:injected("{fault.description} {number}"))
+}
+
+// What the disk would hold if it had dropped the page's last write.
+pub fn previous_version(db: Store, number: PageNumber) -> Page? {
+  newest = try db.record_at(db.index.chains[number].head)
+  head = try newest.previous
+  stamp = (try db.record_at(head)).stamp
+  earlier = Chain { stamp, head, length: db.index.header.chain_limit }
+  earlier.rebuild(position => db.record_at(position)) catch _ { none }
+}
+
+fn overwrite_page(db: Store, number: PageNumber, bytes: [u8]) {
+  db.pages.write(number, bytes)
+  db.pages.sync()
+}
+
+// This zeroes the record's checksum. Flipping a bit would undo itself the second time.
+fn damage_record(db: Store, position: Size) {
+  log = io.open_to_write("{db.folder}/log")
+  log.write_at(position, u64(0).le_bytes())
+  log.sync()
+}
