@@ -17,6 +17,7 @@ pub table Fault | description: Str {
 }
 
 pub table CannotInject | message: Str {
+  no_pages             | "the store has no pages yet"
   no_neighbor          | "there's no other page to write over this one"
   no_earlier_version   | "the log has no earlier version of this page"
   chain_broken         | "this page's chain is already broken"
@@ -89,4 +90,34 @@ fn damage_record(db: Store, position: Size) {
   log = io.open_to_write("{db.folder}/log")
   log.write_at(position, u64(0).le_bytes())
   log.sync()
+}
+
+// In each round, damages a random page, reads it as a request would, and compares the bytes on disk
+// with those from before. Returns how many rounds ended with the same bytes.
+pub fn drill(db: Store, rounds: u32, edit rng: Rng) -> u32 {
+  if db.page_count() == 0 { fail CannotInject.no_pages }
+
+  var exact = u32(0)
+  for _ in 0..rounds {
+    number = u32(rng.below(db.page_count()))
+    _ = db.read(number)  // It may be damaged already.
+    healthy = db.pages.read(number)
+
+    choices = page_faults(db, number)
+    fault = choices[rng.below(choices.size)]
+    inject(db, fault, number, edit rng)
+
+    _ = db.read(number)
+    if db.pages.read(number) == healthy { exact += 1 }
+  }
+
+  exact
+}
+
+// The faults that this page can be given, leaving its chain alone.
+fn page_faults(db: Store, number: PageNumber) -> List<Fault> {
+  var choices: List<Fault> = [:flip, :zero, :tear]
+  if db.page_count() > 1 { choices.push(:misdirect) }
+  if previous_version(db, number) is not none { choices.push(:stale) }
+  choices
 }

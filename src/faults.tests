@@ -43,3 +43,21 @@ test "a page's last good copy is destroyed only if that's allowed" {
   inject(db, second, 0, edit rng, allows_loss: true)
   expect db.read(0) fails Loss.broken_chain(:corrupt, _)
 }
+
+test "a drill repairs each fault, and leaves the files as they were" (seed: u32) {
+  db = two_pages()
+  files = copy Fs.files
+  var rng = random.new(seed)
+  expect drill(db, 10, edit rng) == 10
+  expect Operator.events.count(event => event is :repaired(_)) == 10
+  expect Fs.files == files
+}
+
+test "a drill stops short of a page whose chain is broken" {
+  var db = new_store(), rng = random.new(1)
+  expect drill(db, 1, edit rng) fails CannotInject.no_pages
+  write_text(edit db, 0, "only")
+  inject(db, :image, 0, edit rng)
+  expect drill(db, 1, edit rng) fails CannotInject.would_lose_page
+  expect read_text(db, 0) == "only"
+}

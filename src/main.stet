@@ -29,6 +29,7 @@ type Command =
   | compact  // shrink the log to one fresh image of each page
   // damage a page (flip, zero, tear, misdirect, stale) or its chain (record, image)
   | inject(fault: Fault, page: PageNumber, InjectOptions)
+  | drill(DrillOptions)  // damage random pages, and check that each is rebuilt byte for byte
 
 data InitOptions {
   chain_limit: u32 = 16,  // the most changes that may follow a page's image
@@ -41,6 +42,11 @@ data ScanOptions {
 
 data InjectOptions {
   allow_loss: Bool,  // go ahead even if the page could then never be rebuilt
+}
+
+data DrillOptions {
+  rounds: u32 = 10,  // how many faults to inject
+  seed: u64?,        // repeat the drill that printed this seed
 }
 
 Options is cli.Cli { folder as "DIR", command as "COMMAND" }
@@ -83,6 +89,7 @@ fn run(folder: Path, command: Command) -> Outcome {
       faults.inject(open_with_page(folder, number), fault, number, edit rng, options.allow_loss)
       Outcome {}
     }
+    :drill(options) => drill(folder, options)
   }
 }
 
@@ -122,6 +129,17 @@ fn scrub(folder: Path) -> Outcome {
   store.Scrubbed { sound, repaired, reimaged, lost } = db.scrub()
   summary = "pages: {sound} sound, {repaired} repaired, {reimaged} reimaged, {lost} lost\n"
   Outcome { output: summary.into_bytes(), exit_code: if lost == 0 { 0 } else { exit_data_lost } }
+}
+
+fn drill(folder: Path, options: DrillOptions) -> Outcome {
+  seed = options.seed else fresh_seed()
+  var rng = random.new(seed)
+  exact = faults.drill(store.open(folder), options.rounds, edit rng)
+  summary = "{exact} of {options.rounds} pages were rebuilt byte for byte (seed {seed})\n"
+  Outcome {
+    output: summary.into_bytes(),
+    exit_code: if exact == options.rounds { 0 } else { exit_failed },
+  }
 }
 
 fn main() -> u8 {

@@ -102,6 +102,16 @@ test "a fault is injected by one command, and repaired by the next" with scenari
   })
 }
 
+test "a drill reports each fault and each repair, and a seed repeats it" with scenarios {
+  with_catalog(() => {
+    first = run_command("db drill --rounds 5 --seed 7")
+    expect first.exit_code == 0
+    expect first.stdout == "5 of 5 pages were rebuilt byte for byte (seed 7)\n"
+    expect first.stderr.count("injected a fault") == 5 and first.stderr.count("repaired page") == 5
+    expect run_command("db drill --rounds 5 --seed 7") == first
+  })
+}
+
 // These split the root, so the commit changes several pages.
 const large_rows: Text = "A\t{"a".repeat(3000)}\nZ\t{"z".repeat(3000)}\n"
 
@@ -130,6 +140,7 @@ table Concurrent | arguments: Str {
   scan           | "db scan"
   compact        | "db compact"
   scrub          | "db scrub"
+  drill          | "db drill --rounds 1 --seed 1"
 }
 
 test "two commands that meet a bad page at once act as if one ran after the other" (
