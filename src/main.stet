@@ -4,8 +4,10 @@ import io
 import random
 import system
 import ./catalog { KeyRange }
+import ./chain { Break }
 import ./events { Event, Loss, Operator }
 import ./faults { Fault }
+import ./listings
 import ./node { Edit }
 import ./page { PageNumber }
 import ./rows
@@ -25,6 +27,8 @@ type Command =
   | delete(key: Text)  // remove a key, if it's there
   | load  // set keys in one commit, from lines of KEY, a tab and VALUE on standard input
   | scan(ScanOptions)  // print keys and values in order
+  | pages  // list each page's version and health, without repairing it
+  | chain(page: PageNumber)  // list a page's last image and the changes since
   | scrub  // check every page and chain, and mend each from the other
   | compact  // shrink the log to one fresh image of each page
   // damage a page (flip, zero, tear, misdirect, stale) or its chain (record, image)
@@ -78,6 +82,10 @@ fn run(folder: Path, command: Command) -> Outcome {
     :delete(key) => change(folder, [Edit { key: typed(key), value: none }])
     :load => change(folder, rows.parse(io.read_stdin()))
     :scan(options) => scan(folder, options)
+    :pages => Outcome { output: listings.pages(store.open(folder)).into_bytes() }
+    :chain(number) => Outcome {
+      output: listings.chain(open_with_page(folder, number), number).into_bytes(),
+    }
     :scrub => scrub(folder)
     :compact => {
       var db = store.open(folder)
@@ -148,6 +156,7 @@ fn main() -> u8 {
     outcome = run(options.folder.path(), options.command) catch e {
       return match e {
         Loss(loss) => stop(exit_data_lost, "{loss}")
+        Break(broken) => stop(exit_failed, "page {broken.number}'s chain is broken: {broken}")
         store.Refusal(refusal) => stop(
           if refusal is :index_and_log_lost { exit_data_lost } else { exit_failed },
           refusal.message,

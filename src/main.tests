@@ -112,6 +112,37 @@ test "a drill reports each fault and each repair, and a seed repeats it" with sc
   })
 }
 
+test "a full chain gives way to a fresh image" with scenarios {
+  with_catalog(() => {
+    expect run_command("db put M31 spirals") == CommandResult {}
+    steps = run_command("db chain 0").stdout.lines().map(line => "{line.cut(':').1 else ""}")
+    expect steps == [" image of 16 bytes", " change at byte 16, -0 +15", " change at byte 9, -7 +8"]
+
+    position = file("log").size
+    expect run_command("db delete M31") == CommandResult {}
+    expect run_command("db chain 0").stdout
+      == "version 4 at log offset {position}: image of 20 bytes\n"
+  })
+}
+
+test "the listings show damage, and leave it" with scenarios {
+  with_catalog(() => {
+    position = file("log").size
+    expect run_command("db delete M31") == CommandResult {}
+    line = "page 0: version 3, 20 bytes, 2 of 2 changes since its image"
+    expect run_command("db pages") == CommandResult { stdout: "{line}\n" }
+
+    flip_bit("pages", 100)
+    damaged = "{line}; damaged: its checksum is wrong"
+    expect run_command("db pages") == CommandResult { stdout: "{damaged}\n" }
+
+    flip_bit("log", position)
+    broken = "the record for version 3 at log offset {position} is missing or damaged"
+    expect run_command("db pages").stdout == "{damaged}; broken chain: {broken}\n"
+    expect run_command("db chain 0") == refused(2, "page 0's chain is broken: {broken}")
+  })
+}
+
 // These split the root, so the commit changes several pages.
 const large_rows: Text = "A\t{"a".repeat(3000)}\nZ\t{"z".repeat(3000)}\n"
 
