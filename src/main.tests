@@ -147,7 +147,16 @@ test "the listings show damage, and leave it" with scenarios {
 const large_rows: Text = "A\t{"a".repeat(3000)}\nZ\t{"z".repeat(3000)}\n"
 
 test "whatever fails, a commit is saved whole or not at all" with scenarios {
-  with_catalog(() => check_all_or_nothing("db load", input: large_rows, reads: ["db scan"]))
+  // A chain that can't be read gets an image in place of a change, so the bytes of the log and the
+  // index may vary. The scrub shows that they still rebuild every page.
+  with_catalog(() => {
+    check_all_or_nothing(
+      "db load",
+      input: large_rows,
+      reads: ["db scan", "db scrub"],
+      ignored_files: ["db/log", "db/index"],
+    )
+  })
 }
 
 test "whatever fails during a repair or upkeep, nothing is lost" with scenarios {

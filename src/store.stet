@@ -106,7 +106,7 @@ pub fn Store.commit(edit self, contents: Map<PageNumber, Content>) {
       before: Content = if @is_empty_page(number) { [] } else { @read(number).content }
       if before == after.content { continue }
       after.version = entry.stamp.version + 1
-      records.push(entry.next_record(before, after, @index.header.chain_limit))
+      records.push(@next_record(before, after))
     } else {
       records.push(chain.image_record(after, none))
     }
@@ -117,6 +117,17 @@ pub fn Store.commit(edit self, contents: Map<PageNumber, Content>) {
   earlier_log_end = @index.log_end
   @save(records, changed)
   @compact_if_due(earlier_log_end)
+}
+
+// A broken chain is never extended, since a crash while the page is written would then lose it.
+fn Store.next_record(self, before: Content, after: Page) -> Record {
+  entry = @index.chains[after.number]
+  if @chain_break(after.number) is some(broken) {
+    Operator.tell(:chain_broken(broken))
+    return chain.image_record(after, entry.head)
+  }
+
+  entry.next_record(before, after, @index.header.chain_limit)
 }
 
 fn Store.save(edit self, records: [Record], changed: [Page]) {

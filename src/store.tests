@@ -209,3 +209,16 @@ test "whichever byte of the log is damaged, a scrub makes it whole" {
     expect read_text(reopened, 0) == "one two three" and read_text(reopened, 1) == "other"
   }
 }
+
+test "a crash while writing a page whose chain is broken doesn't lose it" {
+  position = two_pages().index.chains[0].head
+  Fs.files["db/log"][position] ^= 1
+  stale = copy Fs.files
+  var db = open("db")
+  write_text(edit db, 0, "newest")
+  _ = take db
+
+  for name in ["db/index", "db/pages"] { Fs.files[name] = stale[name] }
+  expect read_text(open("db"), 0) == "newest"
+  expect Operator.events is [:chain_broken(_), :index_caught_up(1), :repaired(_)]
+}

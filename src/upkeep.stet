@@ -38,8 +38,8 @@ fn Store.compact_if_due(edit self, earlier_log_end: Size) {
 // Counts of pages. One that's `reimaged` was sound, but its chain was broken.
 pub data Scrubbed { sound: Int = 0, repaired: Int = 0, reimaged: Int = 0, lost: Int = 0 }
 
-// Checks every page and every chain, and mends each from the other. Requests read a chain only to
-// repair its page, so this is what finds a broken one before it's needed.
+// Checks every page and every chain, and mends each from the other. Reading a sound page doesn't
+// look at its chain, so this is what finds a quiet page's broken chain before it's needed.
 pub fn Store.scrub(edit self) -> Scrubbed {
   var counts = Scrubbed {}, images = List<Record>(), reimaged = List<Page>()
   for number in 0..@page_count() {
