@@ -88,3 +88,38 @@ test "a lost page takes only its own keys with it" {
   expect scan(db, KeyRange {}, entry => keys.push(entry.key)).size == 1
   expect keys == [key_of(0), key_of(2)]
 }
+
+// Flips a bit in the file, cuts it short, or puts back an earlier copy of it.
+fn damage(name: Str, earlier: [u8], edit rng: random.Rng) {
+  at = rng.below(Fs.files[name].size)
+  match rng.below(3) {
+    0 => Fs.files[name][at] ^= 1
+    1 => Fs.files[name].truncate(at)
+    else => Fs.files[name] = copy earlier
+  }
+}
+
+test "no answer is wrong or refused, whichever one file is damaged between scrubs" (seed: u32) {
+  var model = Map<List<u8>, List<u8>>(), rng = random.new(seed)
+  limit = u32(rng.below(4))
+  _ = new_store(limit)
+  var snapshots = List<Map<Text, List<u8>>>()
+  for round in 0..12 {
+    snapshots.push(Fs.files)
+    var db = store.open("db")
+    for _ in 0..3 {
+      key = key_of(rng.below(10))
+      model[key] = rng.bytes(1500)
+      apply(edit db, [Edit { key, value: model[key] }])
+    }
+
+    expect scanned(db) == model.keys().sorted().map(key => Entry { key, value: model[key] })
+    expect db.scrub().lost == 0
+    for number in 0..db.page_count() { expect db.links(number).size <= limit + 1 }
+    _ = take db
+
+    name = ["db/pages", "db/log", "db/index"][rng.below(3)]
+    earlier = snapshots[rng.below(round + 1)][name]
+    damage(name, earlier, edit rng)
+  }
+}
