@@ -17,6 +17,7 @@ pub type Index {
 }
   // No chain is ever longer than its limit.
   claim every entry in @chains { entry.length <= @header.chain_limit }
+  claim every number, entry in @chains { entry.stamp.number == number }
 
 Index is Bytes { is_saved = true }
 

@@ -56,8 +56,7 @@ pub fn Store.check(self, number: PageNumber) -> Verdict {
 // Returns the page's newest version, which is first rebuilt if it fails its check.
 pub fn Store.read(self, number: PageNumber) -> Page fails Loss {
   claim if succeeds {
-    result.version == @index.chains[number].stamp.version
-      and result.number == @index.chains[number].stamp.number
+    result.number == number and result.version == @index.chains[number].stamp.version
   }
 
   match @check(number) {
