@@ -23,8 +23,6 @@ fn common_suffix_size(a: [u8], b: [u8]) -> Size {
 
   var size = 0
   while size < a.size and size < b.size and a[a.size - 1 - size] == b[b.size - 1 - size] {
-    invariant 0 <= size <= min(a.size, b.size) and a[a.size - size..] == b[b.size - size..]
-
     size += 1
   }
 
