@@ -4,6 +4,9 @@
 - **What does the catalog hold?** The spec doesn't say. Here it's a sorted map from keys to values.
 - **How long may a chain be?** The spec gives no number. It's chosen when a store is made, and is
   16 changes by default.
+- **What should happen after a page is lost for good?** The spec asks only for a report. The keys in
+  and below that page can't be read or written until a backup of it, at the same version, is put
+  back. `scan` prints all the others, which `load` can put in a new store.
 
 ## Rules that must always hold
 1. I'm never given data from a damaged page, or from an old one whose checksum is valid.
@@ -13,3 +16,20 @@
    if it can't be rebuilt, only the requests that need it fail.
 5. I'm told of each repair.
 6. A change is saved whole or not at all, and once it's acknowledged, no crash loses it.
+
+## Other rules
+- Keys and values may have any size, and keys sort by their bytes. Neither can contain a line feed,
+  and a key can't contain a tab.
+- `load` skips empty lines, and the last line for a key wins. Deleting a missing key succeeds.
+- Commands on one store take turns. None holds it while reading standard input or printing standard
+  output, so `load` and `scan` keep their rows in memory.
+- A change is saved once the log has it. If writing its pages or the index then fails, that's
+  reported, and the command still succeeds. A command that's killed may have saved its change.
+- A sound page with a broken chain gets a fresh image at its next change, or the next scrub.
+- A page that's newer than both the index and the log is reported, and isn't rolled back.
+- If the index is lost and the log is also damaged or ends in an unfinished commit, the store
+  refuses to open, since nothing can vouch for its pages' versions.
+- The log is compacted when it passes three times the pages' size plus 1 MiB, but never while a page
+  is lost. Freed pages are reused, and the file of pages never shrinks.
+- `inject` won't destroy a page's only good copy without `--allow-loss`, and `drill` never will.
+- `inject stale` needs the page's previous version to be in the log, so not just after `compact`.
