@@ -116,6 +116,50 @@ test "a damaged commit isn't dropped if the index is outdated or missing too" {
   expect Fs.files == damaged
 }
 
+test "an index isn't rebuilt from a log that's older than a page" {
+  var db = two_pages()
+  stale = copy Fs.files["db/log"]
+  write_text(edit db, each(u32(0), 1, 2), "newest")  // Page 2 is a new one.
+  _ = take db
+
+  Fs.files["db/log"] = stale
+  io.remove("db/index")
+  damaged = copy Fs.files
+  expect open("db") fails Refusal.index_and_log_lost
+  expect Fs.files == damaged
+}
+
+test "a whole commit is refused if one of its records doesn't follow from the index" {
+  var db = two_pages()
+  skips_a_version = each(0, 1)
+  var batch = Batch.at(db.index.header.generation, db.index.log_end)
+  for number, entry in db.index.chains {
+    version = entry.stamp.version + (if number == skips_a_version { 2 } else { 1 })
+    after = Page { number: entry.stamp.number, version, content: ['x'] }
+    _ = batch.add_record(chain.image_record(after, entry.head))
+  }
+
+  batch.end_commit()
+  db.log.append(batch)
+  _ = take db
+
+  files = copy Fs.files
+  expect open("db") fails Refusal.index_and_log_lost
+  expect Fs.files == files and Operator.events == []
+}
+
+test "a page that recovery finds lost is reported, and the store still opens" {
+  stale = files_before_a_commit()
+  image_at = open("db").links(0)[0].position
+  for name in ["db/index", "db/pages"] { Fs.files[name] = stale[name] }
+  Fs.files["db/log"][image_at] ^= 1
+
+  db = open("db")
+  expect Operator.events is [:index_caught_up(1), :lost(:broken_chain(:outdated(3), _))]
+  expect db.read(0) fails Loss.broken_chain(:outdated(3), _)
+  expect read_text(db, 1) == "other"
+}
+
 test "a store whose log is missing or outdated still reads and writes" {
   stale = files_before_a_commit()
   if each(true, false) { Fs.files["db/log"] = stale["db/log"] } else { io.remove("db/log") }
