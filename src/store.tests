@@ -57,6 +57,22 @@ test "a rebuilt page is served even if it can't be written back" {
   expect Operator.events is [:repaired(_), :write_deferred(_)]
 }
 
+test "a page that was committed or repaired needs no repair after a power cut" {
+  var db = two_pages()
+  if each(true, false) {
+    write_text(edit db, 0, "newest")
+  } else {
+    db.pages.write(0, List.filled(page.size, u8(0)))
+    db.pages.sync()
+    _ = db.read(0)
+  }
+
+  _ = take db
+  written = copy Fs.files
+  Disk.restart(each(0..10))
+  expect Fs.files == written
+}
+
 test "a broken chain is reported, and other pages are still repaired" {
   db = two_pages()
   link = db.links(0)[each(0..3)]
@@ -97,6 +113,21 @@ test "an outdated page is caught even if the index is just as outdated" {
   for name in ["db/index", "db/pages"] { Fs.files[name] = stale[name] }
   expect read_text(open("db"), 0) == "newest"
   expect Operator.events is [:index_caught_up(1), :repaired(Repair { damage: :outdated(3), .. })]
+}
+
+test "a commit that was never synced outlasts a power cut once it has been recovered" {
+  _ = two_pages()
+  index = read_index("db") else panic("a commit saves the index")
+  after = Page { number: 1, version: 2, content: copy "newest".bytes }
+  var batch = Batch.at(index.header.generation, index.log_end)
+  _ = batch.add_record(chain.image_record(after, index.chains[1].head))
+  batch.end_commit()
+  io.open_to_write("db/log").add(batch.drain())
+
+  expect read_text(open("db"), 1) == "newest"
+  recovered = copy Fs.files
+  Disk.restart(each(0..10))
+  expect Fs.files == recovered
 }
 
 test "an unfinished commit is dropped" {
