@@ -53,6 +53,17 @@ test "a drill repairs each fault, and leaves the files as they were" (seed: u32)
   expect Fs.files == files
 }
 
+test "a drill doesn't count a page whose rebuilt bytes never reached the disk" (seed: u32) {
+  db = two_pages()
+  healthy = copy Fs.files["db/pages"]
+  var rng = random.new(seed)
+
+  // Each round writes the fault and then the repair, so this fails the third round's repair.
+  exact = simulate(replay: "error(Disk.write_at, 6, failed(full))", () => drill(db, 3, edit rng))
+  expect exact == 2
+  expect Fs.files["db/pages"].size == healthy.size and Fs.files["db/pages"] != healthy
+}
+
 test "a drill stops short of a page whose chain is broken" {
   var db = new_store(), rng = random.new(1)
   expect drill(db, 1, edit rng) fails CannotInject.no_pages

@@ -112,6 +112,17 @@ test "a drill reports each fault and each repair, and a seed repeats it" with sc
   })
 }
 
+test "a drill fails if a page isn't the same afterwards" with scenarios {
+  with_catalog(() => {
+    drilled = simulate(replay: "error(Disk.write_at, 2, failed(full))", () => {
+      run_command("db drill --rounds 1 --seed 7")
+    })
+
+    expect drilled.exit_code == 2
+    expect drilled.stdout == "0 of 1 pages were rebuilt byte for byte (seed 7)\n"
+  })
+}
+
 test "a full chain gives way to a fresh image" with scenarios {
   with_catalog(() => {
     expect run_command("db put M31 spirals") == CommandResult {}
