@@ -1,3 +1,4 @@
+import io
 import random
 import system { FakeDisk }
 import ./events { Operator }
@@ -121,5 +122,111 @@ test "no answer is wrong or refused, whichever one file is damaged between scrub
     name = ["db/pages", "db/log", "db/index"][rng.below(3)]
     earlier = snapshots[rng.below(round + 1)][name]
     damage(name, earlier, edit rng)
+  }
+}
+
+type Model = Map<List<u8>, List<u8>>
+type Files = Map<Text, List<u8>>
+
+const key_count = 6
+
+// The sizes make leaves split, spill into more pages, and free them again.
+fn drawn_edit(edit rng: random.Rng) -> Edit {
+  key = key_of(rng.below(key_count))
+  size = [10, 3000, 3000, 6000][rng.below(4)]
+  Edit { key, value: if rng.chance(0.2) { none } else { List.filled(size, u8(rng.below(256))) } }
+}
+
+fn apply_to_both(edit db: Store, edit model: Model, change: Edit) {
+  apply(edit db, [change])
+  if change.value is some(value) {
+    model[change.key] = value
+  } else {
+    _ = model.swap_remove(change.key)
+  }
+}
+
+// Returns the files as they were at each step, starting with the empty store's.
+fn drawn_history(edit model: Model, edit rng: random.Rng) -> List<Files> {
+  var db = new_store(u32(rng.below(4)))
+  var snapshots: List<Files> = [Fs.files]
+  for _ in 0..=rng.below(14) {
+    if rng.chance(0.15) {
+      db.compact()
+    } else {
+      apply_to_both(edit db, edit model, drawn_edit(edit rng))
+    }
+
+    snapshots.push(Fs.files)
+  }
+
+  snapshots
+}
+
+// Returns how many requests were refused. A scan has to leave out just the keys that a get refuses.
+fn expect_right_or_refused(db: Store, model: Model) -> Int {
+  // The repairs come first, since one can give a page that was cut short its padding back.
+  _ = scan(db, KeyRange {}, entry => { expect model.get(entry.key) == entry.value })
+
+  var readable = List<Entry>(), refused = 0
+  for id in 0..key_count {
+    key = key_of(id)
+    found = get(db, key) catch Loss(_) {
+      refused += 1
+      continue
+    }
+
+    expect found == model.get(key)
+    if found is some(value) { readable.push(Entry { key, value }) }
+  }
+
+  var listed = List<Entry>()
+  losses = scan(db, KeyRange {}, entry => listed.push(entry))
+  expect listed == readable and losses.is_empty() == (refused == 0)
+  refused
+}
+
+// Opens the store, writes and does some upkeep, and checks the answers in between. Returns how many
+// requests were refused.
+fn carry_on(edit model: Model, edit rng: random.Rng) -> Int {
+  var db = store.open("db") catch :index_and_log_lost { return 1 }
+  var refused = expect_right_or_refused(db, model)
+  for _ in 0..2 {
+    apply_to_both(edit db, edit model, drawn_edit(edit rng)) catch Loss(_) { refused += 1 }
+  }
+
+  if rng.chance(0.3) { refused += db.scrub().lost }
+  if rng.chance(0.3) {
+    db.compact() catch Loss(_) { refused += 1 }
+  }
+
+  refused + expect_right_or_refused(db, model)
+}
+
+test "each answer is right or is refused, whichever two files are damaged" (seed: u32) {
+  set_time_limit(120s)
+  var saved = Model(), rng = random.new(seed)
+  snapshots = drawn_history(edit saved, edit rng)
+  healthy = snapshots[snapshots.size - 1]
+  for spared in ["db/pages", "db/log", "db/index"] {
+    // Half the time, two files that are put back are from the same moment, as a backup's would be.
+    var earlier = rng.below(snapshots.size)
+    for name, bytes in healthy {
+      Fs.files[name] = bytes
+      if name == spared { continue }
+      if bytes.is_empty() or rng.chance(0.15) {
+        io.remove("db/{name.trim_prefix("db/")}")
+      } else {
+        damage(name, snapshots[earlier][name], edit rng)
+      }
+
+      if rng.chance(0.5) { earlier = rng.below(snapshots.size) }
+    }
+
+    var model = copy saved
+    for _ in 0..2 {
+      refused = carry_on(edit model, edit rng)
+      if spared == "db/log" { expect refused == 0 }
+    }
   }
 }

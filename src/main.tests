@@ -14,8 +14,8 @@ fn with_catalog(scene: fn()) {
   })
 }
 
-fn file(name: Str) -> List<u8> {
-  read_file_bytes("db/{name}") else panic("the store has this file")
+fn file(name: Str, folder: Str = "db") -> List<u8> {
+  read_file_bytes("{folder}/{name}") else panic("the store has this file")
 }
 
 fn flip_bit(name: Str, at: Size) {
@@ -85,6 +85,19 @@ test "a request that needs a lost page reports the broken chain" with scenarios 
       ..refused(3, message),
       stdout: "pages: 0 sound, 0 repaired, 0 reimaged, 1 lost\n",
     }
+  })
+}
+
+test "a catalog doesn't pass for empty if its index and log go back to the start" with scenarios {
+  with_catalog(() => {
+    expect run_command("empty init --chain-limit 2") == CommandResult {}
+    for name in ["index", "log"] { write_file("db/{name}", file(name, folder: "empty")) }
+    pages = file("pages")
+    for command in ["get M31", "scan", "put M1 crab", "scrub"] {
+      expect run_command("db {command}") == refused(3, store.Refusal.index_and_log_lost.message)
+    }
+
+    expect file("pages") == pages
   })
 }
 

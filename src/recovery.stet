@@ -15,6 +15,9 @@ pub fn open(folder: Path) -> Store {
 
   var store = Store { folder, lock, pages: page_file.open("{folder}/pages"), log, index }
   if store.log.size() > store.index.log_end { store.recover(had_index: saved is not none) }
+
+  // An empty catalog answers without reading a page, so no read would find one that's ahead.
+  if store.page_count() == 0 and store.has_page_ahead() { fail Refusal.index_and_log_lost }
   store
 }
 
