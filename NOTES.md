@@ -26,7 +26,9 @@
 - A change is saved once the log has it. If writing its pages or the index then fails, that's
   reported, and the command still succeeds. A command that's killed may have saved its change.
 - A sound page with a broken chain gets a fresh image at its next change, or the next scrub.
-- A page that's newer than both the index and the log is reported, and isn't rolled back.
+- A page that's newer than both the index and the log is reported, and isn't rolled back. A write
+  that would take it for a free or a new page is refused. If the index is lost or knows of no page
+  at all, the store refuses to open.
 - If the index is lost and the log is also damaged or ends in an unfinished commit, the store
   refuses to open, since nothing can vouch for its pages' versions.
 - The log is compacted when it passes three times the pages' size plus 1 MiB, but never while a page

@@ -100,9 +100,8 @@ pub fn Store.commit(edit self, contents: Map<PageNumber, Content>) {
   var records = List<Record>(), changed = List<Page>()
   for number in contents.keys().sorted() {
     var after = Page { number, version: 1, content: contents[number] }
+    before = @content_to_replace(number)
     if @index.chains.get(number) is some(entry) {
-      // An empty page isn't read, so it can be reused even if it's lost.
-      before: Content = if @is_empty_page(number) { [] } else { @read(number).content }
       if before == after.content { continue }
       after.version = entry.stamp.version + 1
       records.push(@next_record(before, after))
@@ -116,6 +115,22 @@ pub fn Store.commit(edit self, contents: Map<PageNumber, Content>) {
   earlier_log_end = @index.log_end
   @save(records, changed)
   @compact_if_due(earlier_log_end)
+}
+
+// A page that's empty or new isn't rebuilt, so it can be used even if it's lost. But if it's ahead
+// of the index, it holds saved data that nothing else has.
+fn Store.content_to_replace(self, number: PageNumber) -> Content fails Loss {
+  if number < @page_count() and not @is_empty_page(number) { return @read(number).content }
+
+  bytes = @pages.read(number) catch _ { return [] }
+  known_version = @index.chains.get(number)?.stamp.version else 0
+  if page.decode(bytes) is some(found)
+      and found.number == number
+      and found.version > known_version {
+    fail Loss.ahead_of_log(number, found.version)
+  }
+
+  []
 }
 
 // A broken chain is never extended, since a crash while the page is written would then lose it.

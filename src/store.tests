@@ -191,6 +191,32 @@ test "a page that recovery finds lost is reported, and the store still opens" {
   expect read_text(db, 1) == "other"
 }
 
+test "a page that's ahead isn't written over, even if the index has it as free or not at all" {
+  number = each(u32(1), 2)
+  var db = two_pages()
+  write_text(edit db, 1, "")
+  stale = copy Fs.files
+  write_text(edit db, number, "saved")
+  version = db.read(number).version
+  _ = take db
+
+  for name in ["db/index", "db/log"] { Fs.files[name] = stale[name] }
+  files = copy Fs.files
+  db = open("db")
+  expect write_text(edit db, number, "later") fails Loss.ahead_of_log(number, version)
+  expect Fs.files == files
+
+  write_text(edit db, 0, "later")
+  expect read_text(db, 0) == "later"
+}
+
+test "a stray copy of another page doesn't stop a new page from taking its place" {
+  var db = two_pages()
+  db.pages.write(2, db.pages.read(0))
+  write_text(edit db, 2, "new")
+  expect read_text(db, 2) == "new"
+}
+
 test "a store whose log is missing or outdated still reads and writes" {
   stale = files_before_a_commit()
   if each(true, false) { Fs.files["db/log"] = stale["db/log"] } else { io.remove("db/log") }
