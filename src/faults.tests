@@ -44,6 +44,15 @@ test "a page's last good copy is destroyed only if that's allowed" {
   expect db.read(0) fails Loss.broken_chain(:corrupt, _)
 }
 
+test "a page that's ahead of its chain is its own last good copy" {
+  db = two_pages()
+  db.pages.write(0, Page { number: 0, version: 4, content: ['x'] }.encode())
+  files = copy Fs.files
+  var rng = random.new(1)
+  expect inject(db, each(Fault.all), 0, edit rng) fails CannotInject.would_lose_page
+  expect Fs.files == files
+}
+
 test "a drill repairs each fault, and leaves the files as they were" (seed: u32) {
   db = two_pages()
   files = copy Fs.files
