@@ -18,6 +18,7 @@ const version_at = 12
 const content_size_at = 20
 const content_at = 22
 pub const capacity = size - content_at
+const padding: [u8; capacity] = [0; capacity]
 
 pub type PageNumber = u32
 pub type Content = List<u8> where it.size <= capacity
@@ -66,6 +67,10 @@ pub fn Page.encode(self) -> List<u8> {
 }
 
 pub fn Page.stamp(self) -> Stamp {
+  claim result.number == @number and result.version == @version
+  claim result.content_size == @content.size
+  claim result.checksum == xxh.xxh64(@encode()[checksum_size..])
+
   Stamp {
     number: @number,
     version: @version,
@@ -77,10 +82,13 @@ pub fn Page.stamp(self) -> Stamp {
 // Returns the page in these bytes if they're consistent in themselves. It may still be the wrong
 // page, or an old one, so a request uses `check`.
 pub fn decode(bytes: [u8]) -> Page? {
+  claim if result is some(page) { page.encode() == bytes }
+
   if bytes.size != size or bytes.load_le64(0) != checksum_of(bytes[checksum_size..]) { return none }
 
   content_size = Int(bytes.load_le16(content_size_at))
   if content_size > capacity { return none }
+  if bytes[content_at + content_size..] != padding[content_size..] { return none }
 
   Page {
     number: bytes.load_le32(number_at),
@@ -100,12 +108,15 @@ pub fn check(bytes: [u8], expected: Stamp) -> Verdict {
       and xxh.xxh64(bytes[checksum_size..]) == expected.checksum
   }
 
+  claim if result is :sound(page) { page.encode() == bytes and page.stamp() == expected }
+
   if bytes.size != size { return :damaged(:unreadable) }
   page = decode(bytes) else return :damaged(:corrupt)
   if page.number != expected.number { return :damaged(:misplaced(page.number)) }
   if page.version < expected.version { return :damaged(:outdated(page.version)) }
   if page.version > expected.version { return :damaged(:ahead(page.version)) }
   if bytes.load_le64(0) != expected.checksum { return :damaged(:altered) }
+  if page.content.size != expected.content_size { return :damaged(:altered) }
   :sound(page)
 }
 

@@ -24,3 +24,15 @@ test "a full page reads back" {
   full = Page { ..sample, content: List.filled(capacity, u8(0xff)) }
   expect decode(full.encode()) == full
 }
+
+test "bytes that no page encodes to are corrupt, even with a valid checksum" {
+  var bytes = sample.encode()
+  bytes[each(content_size_at + 1, content_at + sample.content.size, size - 1)] = 0xff
+  bytes.store_le64(0, checksum_of(bytes[checksum_size..]))
+  expected = Stamp { ..sample.stamp(), checksum: bytes.load_le64(0) }
+  expect check(bytes, expected) == :damaged(:corrupt)
+}
+
+test "a page has to be of the size that the index expects" {
+  expect check(sample.encode(), Stamp { ..sample.stamp(), content_size: 0 }) == :damaged(:altered)
+}

@@ -59,6 +59,9 @@ pub fn Store.read(self, number: PageNumber) -> Page fails Loss {
     result.number == number and result.version == @index.chains[number].stamp.version
   }
 
+  // The stamp has the checksum of all of the page's bytes, so this rules out a damaged one.
+  claim if succeeds { result.stamp() == @index.chains[number].stamp }
+
   match @check(number) {
     :sound(found) => found
     :damaged(:ahead(found)) => fail Loss.ahead_of_log(number, found)
