@@ -69,13 +69,76 @@ pub fn Chain.next_record(self, before: Content, after: Page, limit: Limit) -> Re
 
 pub data Link { position: Size, record: Record }
 
+// Whether these links, oldest first, are this chain: an image, and then changes that each link to
+// the record before, up to the head.
+pub spec fn Chain.is_made_of(self, links: [Link]) -> Bool {
+  1 <= links.size <= @length + 1
+    and links[links.size - 1].position == @head
+    and every i, link in links {
+      link.record.stamp.number == @stamp.number
+        and link.record.stamp.version == @stamp.version - (links.size - 1 - i)
+        and (link.record.step is :image(_)) == (i == 0)
+        and (i == 0 or link.record.previous == links[i - 1].position)
+    }
+}
+
+// What has happened to a page since its last image: the links that were logged, its content after
+// each, and the page as it is now.
+pub data Past { links: List<Link>, contents: List<Content>, newest: Page }
+
+pub spec fn Chain.describes(self, past: Past) -> Bool {
+  @is_made_of(past.links)
+    and tell_of(past.links.map(link => link.record), past.contents)
+    and past.contents.last() == past.newest.content
+    and past.newest.stamp() == @stamp
+}
+
+// A claim can't name the calls of a parameter, so each call of `fetch` goes through this.
+fn fetch_at(position: Size, fetch: fn(Size) -> Record?) -> Record? { fetch(position) }
+
+// Whether each of these links that has been fetched so far came back as it was written.
+spec fn are_intact(links: [Link]) -> Bool {
+  every fetch_at(position, _) returned found {
+    every link in links { link.position != position or found == link.record }
+  }
+}
+
 // Follows the links back to the last image, and returns the records oldest first. `fetch` reads
 // the record at a position in the log.
 pub fn Chain.follow(self, fetch: fn(Size) -> Record?) -> List<Link> fails Break {
+  claim fetch_at.calls.size <= @length + 1
+  claim if succeeds { @is_made_of(result) }
+  claim every logged: List<Link> {
+    if @is_made_of(logged) and are_intact(logged) { succeeds and result == logged }
+  }
+
   var links = List<Link>(), position = @head, version = @stamp.version
   loop {
+    invariant fetch_at.calls.size == links.size and links.size <= @length
+    invariant version == @stamp.version - links.size
+    invariant if links.is_empty() {
+      position == @head
+    } else {
+      links[0].position == @head and links[links.size - 1].record.previous == position
+    }
+
+    invariant every i, link in links {
+      link.record.stamp.number == @stamp.number
+        and link.record.stamp.version == @stamp.version - i
+        and link.record.step is :change(_)
+        and (i == 0 or links[i - 1].record.previous == link.position)
+    }
+
+    invariant every logged: List<Link> {
+      if @is_made_of(logged) and are_intact(logged) {
+        links.size < logged.size
+          and position == logged[logged.size - 1 - links.size].position
+          and every i, link in links { link == logged[logged.size - 1 - i] }
+      }
+    }
+
     here = Break { number: @stamp.number, version, position, cause: :unreadable }
-    record = fetch(position) else fail here
+    record = fetch_at(position, fetch) else fail here
     if record.stamp.number != @stamp.number or record.stamp.version != version {
       fail Break { ..here, cause: :wrong_record }
     }
@@ -112,6 +175,13 @@ fn replay(records: [Record]) -> Content? {
 
 pub fn Chain.rebuild(self, fetch: fn(Size) -> Record?) -> Page fails Break {
   claim if succeeds { result.stamp() == @stamp }
+  claim fetch_at.calls.size <= @length + 1
+
+  // A chain whose records read back is never reported as broken, and gives the very page that was
+  // lost. This doesn't rest on the checksum.
+  claim every past: Past {
+    if @describes(past) and are_intact(past.links) { succeeds and result == past.newest }
+  }
 
   Stamp { number, version, .. } = @stamp
   mismatch = Break { number, version, position: @head, cause: :wrong_result }
