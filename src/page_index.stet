@@ -2,7 +2,7 @@
 // kept apart from the pages, so a write that the disk loses can't take the evidence with it.
 import bytes { Bytes }
 import xxh
-import ./chain { Chain, Link, Record }
+import ./chain { Chain, Link, Past, Record }
 import ./log_file { Header }
 import ./page { Content, Page }
 
@@ -42,6 +42,8 @@ pub fn Index.add(edit self, link: Link) -> Bool {
     @chains[number].stamp == link.record.stamp and @chains[number].head == link.position
   }
 
+  claim if result and link.record.step is :image(_) { @chains[number].length == 0 }
+
   // Only an image shortens a chain, so the length can't be short of the truth.
   claim if result and link.record.step is :change(_) {
     @chains[number].length == (old @chains)[number].length + 1
@@ -66,6 +68,39 @@ pub proof fn no_write_is_refused(index: Index, before: Content, after: Page) {
   claim index.accepts(
     index.chains[after.number].next_record(before, after, index.header.chain_limit)
   )
+}
+
+spec fn Index.with_link(self, link: Link) -> Index {
+  var next = self
+  _ = next.add(link)
+  next
+}
+
+// A page's first record, and any other image, starts a chain that describes it.
+pub proof fn an_image_starts_a_chain(index: Index, previous: Size?, link: Link, next: Past) {
+  require link.record == chain.image_record(next.newest, previous) and index.accepts(link.record)
+  require next.links == [link] and next.contents == [next.newest.content]
+  claim index.with_link(link).chains[next.newest.number].describes(next)
+}
+
+// Each write leaves a chain that describes the page's past, as `Chain.rebuild` needs, and that has
+// no more changes in it than the limit.
+pub proof fn a_write_keeps_the_chain(index: Index, past: Past, link: Link, next: Past) {
+  spec limit = index.header.chain_limit
+
+  require next.newest.number < index.chains.size
+  require index.chains[next.newest.number].describes(past)
+  require next.newest.version == past.newest.version + 1
+  require link.record
+    == index.chains[next.newest.number].next_record(past.newest.content, next.newest, limit)
+  require if link.record.step is :image(_) {
+    next.links == [link] and next.contents == [next.newest.content]
+  } else {
+    next.links == past.links + [link] and next.contents == past.contents + [next.newest.content]
+  }
+
+  claim index.with_link(link).chains[next.newest.number].describes(next)
+  claim next.links.size <= limit + 1
 }
 
 pub fn Index.encode(self) -> List<u8> {
