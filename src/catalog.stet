@@ -32,6 +32,8 @@ fn child_for(children: [Entry], key: [u8]) -> Int {
 }
 
 pub fn get(db: Store, key: [u8]) -> List<u8>? {
+  claim never uses files except [Store.read]
+
   var current = read_node(db, root_page).node
   while current.kind is :branch {
     current = read_node(db, child_page(current.entries[child_for(current.entries, key)])).node
@@ -47,6 +49,8 @@ fn KeyRange.ends_by(self, key: [u8]) -> Bool { @to is some(to) and to <= key }
 
 // Passes on the entries in order. It carries on past pages that are lost, and returns those.
 pub fn scan(db: Store, range: KeyRange, handle: fn(Entry)) -> List<Loss> {
+  claim never uses files except [Store.read]
+
   var losses = List<Loss>(), pending: List<PageNumber> = [root_page]
   while pending.pop() is some(first) {
     stored = read_node(db, first) catch loss {
@@ -70,6 +74,8 @@ pub fn scan(db: Store, range: KeyRange, handle: fn(Entry)) -> List<Loss> {
 
 // Makes all of these edits in one commit. Of several to one key, the last wins.
 pub fn apply(edit db: Store, take edits: List<Edit>) {
+  claim never uses files except [Store.read, Store.commit]
+
   edits.sort_with((a, b) => a.key < b.key)
   var draft = Draft(db)
   root = read_node(db, root_page)

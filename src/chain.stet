@@ -97,7 +97,7 @@ pub spec fn Chain.describes(self, past: Past) -> Bool {
 fn fetch_at(position: Size, fetch: fn(Size) -> Record?) -> Record? { fetch(position) }
 
 // Whether each of these links that has been fetched so far came back as it was written.
-spec fn are_intact(links: [Link]) -> Bool {
+pub spec fn are_intact(links: [Link]) -> Bool {
   every fetch_at(position, _) returned found {
     every link in links { link.position != position or found == link.record }
   }

@@ -3,7 +3,7 @@
 part recovery, upkeep
 
 import io
-import ./chain { Break, Chain, Limit, Link, Record }
+import ./chain { Break, Chain, Limit, Link, Past, Record }
 import ./events { Loss, Operator, Repair }
 import ./log_file { Batch, Header, LogFile }
 import ./page { Content, Damage, Page, PageNumber, Verdict }
@@ -49,8 +49,24 @@ pub fn Store.is_empty_page(self, number: PageNumber) -> Bool {
 
 // Checks the page as it is on disk, and repairs nothing.
 pub fn Store.check(self, number: PageNumber) -> Verdict {
+  claim PageFile.read(_, number) called
+  claim every PageFile.read(_, _) returned bytes {
+    result == page.check(bytes, @index.chains[number].stamp)
+  }
+
+  claim not PageFile.read failed _ or result == :damaged(:unreadable)
+
   bytes = @pages.read(number) catch _ { return :damaged(:unreadable) }
   page.check(bytes, @index.chains[number].stamp)
+}
+
+// Whether each of these links that has been read from the log so far came back as it was written.
+spec fn Store.has_intact(self, links: [Link]) -> Bool {
+  LogFile.record_at never failed
+    and every LogFile.record_at(_, generation, position) returned found {
+      generation != @index.header.generation
+        or every link in links { link.position != position or found == link.record }
+    }
 }
 
 // Returns the page's newest version, which is first rebuilt if it fails its check.
@@ -61,6 +77,25 @@ pub fn Store.read(self, number: PageNumber) -> Page fails Loss {
 
   // The stamp has the checksum of all of the page's bytes, so this rules out a damaged one.
   claim if succeeds { result.stamp() == @index.chains[number].stamp }
+
+  // Either a sound page or an intact chain is enough, whatever has happened to any other page.
+  claim every Store.check(_, _) returned verdict { verdict is :damaged(_) or succeeds }
+  claim every past: Past {
+    if @index.chains[number].describes(past) and @has_intact(past.links) {
+      succeeds or Store.check returned :damaged(:ahead(_))
+    }
+  }
+
+  // It reads just this page, and at most an image and a full chain of changes.
+  claim before PageFile.read(_, wanted) { wanted == number }
+  claim LogFile.record_at.calls.size <= @index.header.chain_limit + 1
+
+  // No damage is passed over in silence.
+  claim fails
+    or Store.check returned :sound(_)
+    or any Operator.tell(event) returned _ {
+      event is :repaired(repair) and repair.number == number
+    }
 
   match @check(number) {
     :sound(found) => found
@@ -75,6 +110,16 @@ fn Store.repair(self, number: PageNumber, damage: Damage) -> Page fails Loss {
   }
 
   claim if fails { PageFile.write never called }
+  claim if succeeds { PageFile.write called }
+
+  // What goes back on disk is the lost page, byte for byte.
+  claim before PageFile.write(_, at, bytes) {
+    at == number and every past: Past {
+      if @index.chains[number].describes(past) and @has_intact(past.links) {
+        bytes == past.newest.encode()
+      }
+    }
+  }
 
   rebuilt = @rebuild(number) catch broken { fail Loss.broken_chain(damage, broken) }
   changes = @index.chains[number].length
@@ -85,7 +130,18 @@ fn Store.repair(self, number: PageNumber, damage: Damage) -> Page fails Loss {
 
 // Rebuilds the page from the log, and writes nothing.
 pub fn Store.rebuild(self, number: PageNumber) -> Page fails Break {
-  @index.chains[number].rebuild(position => @record_at(position))
+  claim every past: Past {
+    if @index.chains[number].describes(past) and @has_intact(past.links) {
+      succeeds and result == past.newest
+    }
+  }
+
+  rebuilt = @index.chains[number].rebuild(position => @record_at(position))
+  prove every past: Past {
+    if @has_intact(past.links) { chain.are_intact(past.links) }
+  }
+
+  rebuilt
 }
 
 // Returns the page's last image and the changes since.
