@@ -77,6 +77,14 @@ pub fn LogFile.sync(edit self) { @appender.sync() }
 // Makes the batch durable. If the file has lost its end, the gap is filled with zeros, since the
 // index may still point there.
 pub fn LogFile.append(edit self, batch: Batch) {
+  claim if succeeds {
+    @appender.size == batch.end and @appender.synced_size == batch.end
+  }
+
+  claim if succeeds {
+    appears_at(@appender.added, batch.frames, @appender.added.size - batch.frames.size)
+  }
+
   start = batch.end - batch.frames.size
   if @size() != start { @appender.add(List.filled(start - @size(), u8(0))) }
   @appender.add(batch.frames)

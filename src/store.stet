@@ -156,6 +156,8 @@ pub fn Store.record_at(self, position: Size) -> Record? {
 
 // Gives each page its new content, all or nothing. New pages have to follow on from the last one.
 pub fn Store.commit(edit self, contents: Map<PageNumber, Content>) {
+  claim never uses files except [files.read, Store.read, Store.save, Store.compact]
+
   var records = List<Record>(), changed = List<Page>()
   for number in contents.keys().sorted() {
     var after = Page { number, version: 1, content: contents[number] }
@@ -203,10 +205,26 @@ fn Store.next_record(self, before: Content, after: Page) -> Record {
   entry.next_record(before, after, @index.header.chain_limit)
 }
 
+// Whether the log has been added to, and synced since all that was added.
+spec fn is_log_synced() -> Bool {
+  io.Appender.add returned _
+    and after io.Appender.add(_, _) returned _ { io.Appender.sync returned _ }
+}
+
 fn Store.save(edit self, records: [Record], changed: [Page]) {
   // Neither a page nor the index ever gets ahead of the log.
-  claim before PageFile.write(_, _, _) { io.Appender.sync returned _ }
-  claim before io.save(_, _, _) { io.Appender.sync returned _ }
+  claim before PageFile.write(_, _, _) { is_log_synced() }
+  claim before io.save(_, _, _) { is_log_synced() }
+
+  // A commit that's acknowledged is in the log, with all of its records and then its mark.
+  claim if succeeds and not records.is_empty() { is_log_synced() }
+  claim before Batch.end_commit(_) {
+    every record in records { Batch.add_record(_, record) called }
+  }
+
+  claim before LogFile.append(_, appended) {
+    any Batch.end_commit(ended) returned _ { ended == appended }
+  }
 
   if records.is_empty() { return }
   var batch = Batch.at(@index.header.generation, @index.log_end)
@@ -226,6 +244,9 @@ fn Store.save(edit self, records: [Record], changed: [Page]) {
 // This and `save_index` only write what the log already has, so their failure isn't the request's.
 // A page that wasn't written is rebuilt when it's next read.
 fn Store.write_pages(self, changed: [Page]) {
+  claim (any Operator.tell(event) returned _ { event is :write_deferred(_) })
+    or after PageFile.write(_, _, _) returned _ { io.File.sync returned _ }
+
   {
     for each in changed { @pages.write(each.number, each.encode()) }
     @pages.sync()
