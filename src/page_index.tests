@@ -26,6 +26,7 @@ test "a record that doesn't follow is refused" {
     chain.image_record(second, 11),
     chain.image_record(Page { ..second, version: 3 }, 10),
     chain.image_record(Page { ..first, number: 2 }, none),
+    index.chains[0].next_record([], Page { ..first, number: 1 }, limit: 1),
   )
   expect not index.add(Link { position: 20, record })
 }

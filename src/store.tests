@@ -160,6 +160,40 @@ test "an index isn't rebuilt from a log that's older than a page" {
   expect Fs.files == damaged
 }
 
+test "a bad page doesn't hide a later one that's ahead" {
+  db = two_pages()
+  db.pages.write(1, Page { number: 1, version: 2, content: [] }.encode())
+  if each(true, false) {
+    Fs.files["db/pages"][30] ^= 1
+  } else {
+    Disk.read_at.answer_next(:failed(:other))
+  }
+
+  expect db.has_page_ahead()
+}
+
+test "without an index, a damaged commit isn't dropped even if no page shows it" {
+  stale = files_before_a_commit()
+  io.remove("db/index")
+  Fs.files["db/pages"] = stale["db/pages"]
+  Fs.files["db/log"][stale["db/log"].size + 12] ^= 1
+  damaged = copy Fs.files
+  expect open("db") fails Refusal.index_and_log_lost
+  expect Fs.files == damaged
+}
+
+test "a store opens if the disk won't read the log's header" {
+  _ = two_pages()
+  Disk.read_at.answer_next(:failed(:other))
+  expect read_text(open("db"), 0) == "one two three" and Operator.events == [:log_damaged]
+}
+
+test "an index that the disk won't read is rebuilt" {
+  _ = two_pages()
+  Fs.read.answer_next(:failed(:other))
+  expect read_text(open("db"), 0) == "one two three" and Operator.events == [:index_rebuilt]
+}
+
 test "a whole commit is refused if one of its records doesn't follow from the index" {
   var db = two_pages()
   skips_a_version = each(0, 1)
