@@ -149,6 +149,16 @@ test "a full chain gives way to a fresh image" with scenarios {
   })
 }
 
+test "by default, a chain is full at 16 changes" with scenarios {
+  scenarios.run(main, autostart: false, () => {
+    expect run_command("db init") == CommandResult {}
+    for writes in 0..18 {
+      expect run_command("db put M31 {writes}") == CommandResult {}
+      expect run_command("db chain 0").stdout.count("change at") == writes % 17
+    }
+  })
+}
+
 test "the listings show damage, and leave it" with scenarios {
   with_catalog(() => {
     position = file("log").size

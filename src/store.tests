@@ -16,6 +16,13 @@ test "a store is made only once, and isn't made by opening it" {
   expect create("db", 4) fails Refusal.already_exists
 }
 
+test "a new store outlasts a power cut" {
+  create("db", 4)
+  made = copy Fs.files
+  Disk.restart(each(0..10))
+  expect Fs.files == made
+}
+
 test "a damaged page is rebuilt on disk, and reported once" {
   db = two_pages()
   healthy = copy Fs.files["db/pages"]
@@ -307,6 +314,18 @@ test "a log that outgrows its budget is compacted" {
   expect Operator.events == []
 }
 
+test "the log's budget is three times the pages' size, and 1 MiB" {
+  var db = two_pages(), largest = 0
+  for round in 0..300 {
+    write_text(edit db, 0, "{round % 10}".repeat(page.capacity))
+    largest = max(largest, db.log.size())
+  }
+
+  // The commit that passes the budget logs a whole page, and under 100 bytes more.
+  budget = 3 * 2 * 4096 + 1024 * 1024
+  expect budget - page.capacity - 100 < largest < budget
+}
+
 test "the log is kept while a page is lost, and commits go on" {
   var db = two_pages()
   position = db.index.chains[1].head
@@ -326,6 +345,16 @@ test "a scrub mends a page from its chain, and a chain from its page" {
   expect db.scrub() == Scrubbed { repaired: 1, reimaged: 1 }
   expect db.scrub() == Scrubbed { sound: 2 }
   expect Operator.events is [:repaired(_), :chain_broken(Break { number: 1, .. }), :log_replaced]
+}
+
+test "a lost page doesn't stop a scrub from mending another page's chain" {
+  heads = two_pages().index.chains.map(entry => entry.head)
+  for head in heads { Fs.files["db/log"][head] ^= 1 }
+  Fs.files["db/pages"][0] ^= 1
+  var db = open("db")
+  expect db.scrub() == Scrubbed { reimaged: 1, lost: 1 }
+  Fs.files["db/pages"][page.size] ^= 1
+  expect read_text(db, 1) == "other"
 }
 
 test "whichever byte of the log is damaged, a scrub makes it whole" {
