@@ -139,6 +139,10 @@ fn drawn_edit(edit rng: random.Rng) -> Edit {
 
 fn apply_to_both(edit db: Store, edit model: Model, change: Edit) {
   apply(edit db, [change])
+  apply_to_model(edit model, change)
+}
+
+fn apply_to_model(edit model: Model, change: Edit) {
   if change.value is some(value) {
     model[change.key] = value
   } else {
@@ -228,5 +232,43 @@ test "each answer is right or is refused, whichever two files are damaged" (seed
       refused = carry_on(edit model, edit rng)
       if spared == "db/log" { expect refused == 0 }
     }
+  }
+}
+
+fn entries_of(model: Model) -> List<Entry> {
+  model.keys().sorted().map(key => Entry { key, value: model[key] })
+}
+
+test "through crash after crash, the store opens and has each acknowledged change" (seed: u32) {
+  set_time_limit(120s)
+  var model = Model(), rng = random.new(seed)
+  _ = drawn_history(edit model, edit rng)
+  Fs.garbles_torn_writes = true
+  for _ in 0..6 {
+    change = drawn_edit(edit rng)
+    var changed = copy model, is_acknowledged = false
+    apply_to_model(edit changed, change)
+
+    Disk.power_loss_after = rng.below(20)
+    _ = {
+      var db = store.open("db")
+      apply(edit db, [change])
+      is_acknowledged = true
+      if rng.chance(0.5) { db.compact() }
+    } catch _ {}  // Once the power is off, it may fail in any way.
+
+    Disk.restart(rng.below(1000))
+
+    // The recovery may be cut off too.
+    Disk.power_loss_after = rng.below(10)
+    _ = store.open("db") catch io.Error(_) {}
+    Disk.restart(rng.below(1000))
+    Disk.power_loss_after = -1
+
+    var db = store.open("db")
+    found = scanned(db)
+    if is_acknowledged or found != entries_of(model) { model = changed }
+    expect found == entries_of(model)
+    expect db.scrub() is store.Scrubbed { reimaged: 0, lost: 0, .. }
   }
 }
