@@ -7,6 +7,9 @@
 - **What should happen after a page is lost for good?** The spec asks only for a report. The keys in
   and below that page can't be read or written until a backup of it, at the same version, is put
   back. `scan` prints all the others, which `load` can put in a new store.
+- **Do rules 1 and 6 have to hold if all three files are damaged at once?** They don't today. If the
+  index and the pages both lose a commit, damage to it in the log passes for an unfinished commit,
+  and it's dropped with all that follows. Catching that would take a record outside these files.
 
 ## Rules that must always hold
 1. I'm never given data from a damaged page, or from an old one whose checksum is valid.
