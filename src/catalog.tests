@@ -69,6 +69,15 @@ test "an emptied catalog reuses its pages" {
   expect db.page_count() == pages
 }
 
+test "long keys that arrive in falling order take few pages" {
+  var db = new_store()
+  for id in reverse 0..40 {
+    apply(edit db, [Edit { key: key_of(id, 1400), value: ['x'] }])
+  }
+
+  expect db.page_count() <= 2 * 40
+}
+
 test "a small edit in a large page logs only a little" {
   var db = new_store()
   set_all(edit db, 100, List.filled(30, u8(1)))
