@@ -69,6 +69,29 @@ test "an emptied catalog reuses its pages" {
   expect db.page_count() == pages
 }
 
+// Returns how many branches lie between this node and its leaves.
+fn height(db: Store, first: PageNumber) -> Size {
+  Node { kind, entries } = read_node(db, first).node
+  if kind is :leaf { 0 } else { 1 + height(db, child_page(entries[0])) }
+}
+
+test "the tree stays shallow, whatever the keys' sizes and order" (seed: u32) {
+  var db = new_store(), rng = random.new(seed)
+  var ids = List.filled_by(24, id => id)
+  match rng.below(3) {
+    0 => ids.reverse()
+    1 => rng.shuffle(edit ids)
+    else => {}
+  }
+
+  longest = [1500, 3000, 9000][rng.below(3)]
+  for done, id in ids {
+    key = key_of(id, [0, longest, longest][rng.below(3)])
+    apply(edit db, [Edit { key, value: List.filled(rng.below(4000), u8(1)) }])
+    expect 2.pow(height(db, root_page)) <= done + 1
+  }
+}
+
 test "long keys that arrive in falling order take few pages" {
   var db = new_store()
   for id in reverse 0..40 {
