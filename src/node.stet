@@ -44,8 +44,8 @@ fn prefixed_size(bytes: [u8]) -> Int {
 
 fn Entry.encoded_size(self) -> Int { prefixed_size(@key) + prefixed_size(@value) }
 
-// Divides the entries evenly among nodes of at most `max_bytes`. A node is larger only if one entry
-// is, or for a branch, two: with fewer, the tree would never narrow to a root.
+// Divides the entries evenly among nodes of at most `max_bytes`. A node is larger only where it
+// can't be divided: a leaf keeps one entry, and a branch two, so that the tree stays shallow.
 pub fn Node.split(self, max_bytes: Size) -> List<[Entry]> {
   require max_bytes > kind_size
 
@@ -58,7 +58,7 @@ pub fn Node.split(self, max_bytes: Size) -> List<[Entry]> {
   var groups = List<[Entry]>(), start = 0, used = 0
   for at, entry in @entries {
     is_full = used >= even_share or used + entry.encoded_size() > room
-    if is_full and at - start >= min_entries {
+    if is_full and at - start >= min_entries and @entries.size - at >= min_entries {
       groups.push(@entries[start..at])
       (start, used) = (at, 0)
     }

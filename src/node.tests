@@ -16,11 +16,15 @@ test "a split keeps every entry in order, in nodes that fit" (node: Node, room: 
   groups = node.split(max_bytes)
   expect groups.flat_map(group => copy group) == node.entries
   if encode(node.kind, node.entries).size <= max_bytes { expect groups.size <= 1 }
-  if node.kind is :branch { expect groups.size <= node.entries.size.ceil_div(2) }
-  for group in groups {
+  if node.kind is :branch and groups.size > 1 { expect groups.all(group => group.size >= 2) }
+  for at, group in groups {
     expect not group.is_empty()
-    expect encode(node.kind, group).size <= max_bytes
-      or group.size <= (if node.kind is :branch { 2 } else { 1 })
+
+    // A branch's last entry joins the group before, where it would otherwise be left alone.
+    is_last_of_branch = node.kind is :branch and at == groups.size - 1 and group.size > 2
+    fitted = if is_last_of_branch { group[..group.size - 1] } else { group }
+    expect encode(node.kind, fitted).size <= max_bytes
+      or fitted.size <= (if node.kind is :branch { 2 } else { 1 })
   }
 }
 
