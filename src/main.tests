@@ -193,6 +193,19 @@ test "whatever fails, a commit is saved whole or not at all" with scenarios {
   })
 }
 
+test "a commit lasts once it's recovered, even if its own sync had failed" with scenarios {
+  with_catalog(() => {
+    check_all_or_nothing(
+      "db load",
+      input: large_rows,
+      reads: ["db scan", "db scrub"],
+      replay: "error(Disk.sync_yielding, 2, failed(other)), crash(Disk.truncate_and_reopen, 1), "
+        + "late_power_loss(after_failed_sync, 1)",
+      ignored_files: ["db/log", "db/index"],
+    )
+  })
+}
+
 test "whatever fails during a repair or upkeep, nothing is lost" with scenarios {
   command = each("db get M31", "db compact", "db scrub")
   with_catalog(() => {
