@@ -1,3 +1,4 @@
+import random
 import system { FakeDisk }
 import ./helpers { Listener, new_store, read_text, two_pages, write_text }
 
@@ -135,6 +136,37 @@ test "a commit that was never synced outlasts a power cut once it has been recov
   recovered = copy Fs.files
   Disk.restart(each(0..10))
   expect Fs.files == recovered
+}
+
+test "whatever became of a commit's sync, the log rebuilds all that's served after it" (seed: u32) {
+  var rng = random.new(seed), db = two_pages()
+  number = u32(rng.below(3))
+  entry = copy db.index.chains.get(number)
+  version = (entry?.stamp.version else 0) + 1
+  after = Page { number, version, content: rng.bytes(each(10, 1000, page.capacity)) }
+  var batch = Batch.at(db.index.header.generation, db.index.log_end)
+  _ = batch.add_record(chain.image_record(after, entry?.head))
+  batch.end_commit()
+  _ = take db
+
+  // The writer is killed before its sync, or just after that has succeeded or failed.
+  log = io.open_to_write("db/log")
+  log.add(batch.drain())
+  if each(true, false) {
+    Fs.failing_syncs = each(0, 1)
+    log.sync() catch _ {}
+  }
+
+  db = open("db")
+  if rng.chance(0.5) { write_text(edit db, 1, "later") }
+  served = copy Fs.files["db/pages"]
+  _ = take db
+
+  Disk.restart(rng.below(10))
+  io.remove("db/pages")
+  db = open("db")
+  expect db.scrub().lost == 0
+  expect Fs.files["db/pages"] == served
 }
 
 test "an unfinished commit is dropped" {
