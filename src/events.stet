@@ -31,6 +31,7 @@ pub type Event =
   | dropped_unfinished_commit
   | log_damaged
   | log_replaced
+  | log_not_rewritten(reason: Text)
   | injected(fault: Text)
 
 pub Event is Shown {
@@ -50,6 +51,8 @@ pub Event is Shown {
       :dropped_unfinished_commit => "dropped an unfinished commit from the end of the log"
       :log_damaged => "the log is damaged, so some chains may be broken until the next scrub"
       :log_replaced => "replaced the damaged log with a fresh image of each page"
+      :log_not_rewritten(reason) =>
+        "the log wasn't copied, so a power cut may break its newest chains: {reason}"
       :injected(fault) => "injected a fault: {fault}"
     }
   }

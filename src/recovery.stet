@@ -51,7 +51,8 @@ fn Store.recover(edit self, had_index: Bool) {
     Operator.tell(:dropped_unfinished_commit)
   }
 
-  // Whoever wrote these commits may have been killed before syncing them.
+  // A commit's pages are written after its sync, so only they can show that it succeeded.
+  if not touched.all(number => @check(number) is :sound(_)) { @rewrite_log() }
   @log.sync()
   if is_rebuild {
     Operator.tell(:index_rebuilt)
@@ -64,6 +65,18 @@ fn Store.recover(edit self, had_index: Bool) {
   }
 
   @save_index()
+}
+
+// Bytes whose sync has failed still read back, but no later sync saves them. Only a copy does. If
+// the disk is too full or too damaged for one, the catalog stays online without it.
+fn Store.rewrite_log(edit self) {
+  path: Path = "{@folder}/log"
+  io.copy_file(path, path) catch e {
+    Operator.tell(:log_not_rewritten(e.unquoted()))
+    return
+  }
+
+  @log = log_file.open(path)
 }
 
 // Adds the log's later commits to the index. Returns how many there were, and their pages.

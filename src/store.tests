@@ -169,6 +169,14 @@ test "whatever became of a commit's sync, the log rebuilds all that's served aft
   expect Fs.files["db/pages"] == served
 }
 
+test "a commit is recovered even if the disk has no room to copy the log" {
+  stale = files_before_a_commit()
+  for name in ["db/index", "db/pages"] { Fs.files[name] = stale[name] }
+  Fs.free_bytes = 0
+  expect read_text(open("db"), 0) == "newest"
+  expect Operator.events is [:log_not_rewritten(_), :index_caught_up(1), :repaired(_), ..]
+}
+
 test "an unfinished commit is dropped" {
   stale = files_before_a_commit()
   for name in ["db/index", "db/pages"] { Fs.files[name] = stale[name] }
