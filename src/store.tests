@@ -194,6 +194,41 @@ test "a damaged commit isn't dropped if the index is outdated or missing too" {
   expect Fs.files == damaged
 }
 
+test "a damaged commit isn't dropped if a whole one follows it, whichever byte is damaged" {
+  stale = files_before_a_commit()
+  damaged_end = Fs.files["db/log"].size
+  var db = open("db")
+  write_text(edit db, 1, "later")
+  _ = take db
+
+  for name in ["db/index", "db/pages"] { Fs.files[name] = stale[name] }
+  at = each(stale["db/log"].size..damaged_end)
+  Fs.files["db/log"][at] ^= 1
+  damaged = copy Fs.files
+  expect open("db") fails Refusal.index_and_log_lost
+  expect Fs.files == damaged
+}
+
+test "a compacted log's images are never taken for an unfinished commit" {
+  var db = two_pages()
+  stale = copy Fs.files["db/index"]
+  db.compact()
+  first_image_at = db.index.chains[0].head
+  _ = take db
+
+  Fs.files["db/index"] = stale
+  Fs.files["db/pages"].fill(0)
+  if each(true, false) {
+    Fs.files["db/log"][first_image_at] ^= 1
+  } else {
+    Fs.files["db/log"].truncate(first_image_at)
+  }
+
+  damaged = copy Fs.files
+  expect open("db") fails Refusal.index_and_log_lost
+  expect Fs.files == damaged
+}
+
 test "an index isn't rebuilt from a log that's older than a page" {
   var db = two_pages()
   stale = copy Fs.files["db/log"]
