@@ -267,6 +267,33 @@ test "each answer is right or is refused, whichever two files are damaged" (seed
   }
 }
 
+// Only the log's header and its last commit can't be vouched for by what comes after them.
+test "each answer is right or is refused, if all three files are damaged" (seed: u32) {
+  set_time_limit(120s)
+  var saved = Model(), rng = random.new(seed)
+  snapshots = drawn_history(edit saved, edit rng)
+  (header_end, last_commit_at) = (snapshots[0]["db/log"].size, Fs.files["db/log"].size)
+  var db = store.open("db")
+  apply_to_both(edit db, edit saved, Edit { key: key_of(0), value: ['x'] })
+  _ = take db
+
+  healthy = copy Fs.files
+  for _ in 0..4 {
+    earlier = snapshots[rng.below(snapshots.size)]
+    for name in ["db/index", "db/pages"] { Fs.files[name] = earlier[name] }
+    if rng.chance(0.3) { Fs.files["db/pages"].fill(0) }
+
+    var log = copy healthy["db/log"]
+    from = header_end + rng.below(last_commit_at - header_end)
+    to = min(from + [1, 512, 4096][rng.below(3)], last_commit_at)
+    for at in from..to { log[at] ^= u8(1 + rng.below(255)) }
+    Fs.files["db/log"] = log
+
+    var model = copy saved
+    for _ in 0..2 { _ = carry_on(edit model, edit rng) }
+  }
+}
+
 fn entries_of(model: Model) -> List<Entry> {
   model.keys().sorted().map(key => Entry { key, value: model[key] })
 }
