@@ -7,9 +7,11 @@
 - **What should happen after a page is lost for good?** The spec asks only for a report. The keys in
   and below that page can't be read or written until a backup of it, at the same version, is put
   back. `scan` prints all the others, which `load` can put in a new store.
-- **Do rules 1 and 6 have to hold if all three files are damaged at once?** They don't today. If the
-  index and the pages both lose a commit, damage to it in the log passes for an unfinished commit,
-  and it's dropped with all that follows. Catching that would take a record outside these files.
+- **Do rules 1 and 6 have to hold if all three files are damaged at once?** Not always, today. If
+  the index and the pages both lose a commit, the log has to show that it was saved. It can't if it
+  has no whole commit from there on, or if it has been compacted since and its header is damaged.
+  The store then goes back to before that commit, and may cut off the rest of the log. The
+  alternative is a record outside these files.
 
 ## Rules that must always hold
 1. I'm never given data from a damaged page, or from an old one whose checksum is valid.
@@ -33,7 +35,8 @@
   that would take it for a free or a new page is refused. If the index is lost or knows of no page
   at all, the store refuses to open.
 - If the index is lost and the log is also damaged or ends in an unfinished commit, the store
-  refuses to open, since nothing can vouch for its pages' versions.
+  refuses to open, since nothing can vouch for its pages' versions. So it does if the index is
+  outdated, and the log is damaged in a later commit that's known to have been finished.
 - The log is compacted when it passes three times the pages' size plus 1 MiB, but never while a page
   is lost. Freed pages are reused, and the file of pages never shrinks.
 - `inject` won't destroy a page's only good copy without `--allow-loss`, and `drill` never will.

@@ -95,11 +95,17 @@ pub fn LogFile.append(edit self, batch: Batch) {
 fn LogFile.frame_at(self, generation: u64, position: Size) -> Frame? {
   head = try @appender.file.read_exact(position, frame_head_size)
   frame_size = frame_head_size + Int(head.load_le16(checksum_size))
-  frame = try @appender.file.read_exact(position, frame_size)
+  parse_frame(try @appender.file.read_exact(position, frame_size), generation, position)
+}
+
+// `rest` is the log from this position on. The checksum comes last, as it's the slowest way to turn
+// down bytes that are no frame at all.
+fn parse_frame(rest: [u8], generation: u64, position: Size) -> Frame? {
+  frame = try rest.slice(0, frame_head_size + Int(try rest.le16(checksum_size)))
+  item = try bytes.try_decode<Item>(frame[frame_head_size..])
   checksum = xxh.xxh64(frame[checksum_size..], checksum_seed(generation, position))
   if frame.load_le64(0) != checksum { return none }
-  item = try bytes.try_decode<Item>(frame[frame_head_size..])
-  Frame { item, checksum, end: position + frame_size }
+  Frame { item, checksum, end: position + frame.size }
 }
 
 pub fn LogFile.header(self) -> Header? {
@@ -135,4 +141,22 @@ pub fn LogFile.each_commit(self, generation: u64, start: Size, handle: fn([Link]
   }
 
   committed_end
+}
+
+// Whether there's a whole commit anywhere from `start` on, whatever damage comes before it.
+pub fn LogFile.has_commit_from(self, generation: u64, start: Size) -> Bool {
+  tail = @appender.file.read_exact(start, @size() - start) else fail @appender.file.error(:changed)
+  var sum = u64(0), position = start
+  while position < @size() {
+    frame = parse_frame(tail[position - start..], generation, position) else {
+      (sum, position) = (0, position + 1)
+      continue
+    }
+
+    if frame.item == :commit(sum) { return true }
+    sum = if frame.item is :record(_) { sum +% frame.checksum } else { 0 }
+    position = frame.end
+  }
+
+  false
 }

@@ -44,6 +44,7 @@ test "a commit that's cut short or damaged anywhere is left out whole" {
     expect committed(log) == ([links[0]], first_end)
     Fs.files["log"] = whole[..at] + [whole[at] ^ 1] + whole[at + 1..]
     expect committed(log) == ([links[0]], first_end)
+    expect not log.has_commit_from(1, first_end)
   }
 }
 
@@ -67,5 +68,5 @@ test "a mix of two attempts at a commit isn't a commit" {
   _ = other_attempt.add_record(image_of(3))
   expect other_attempt.end == links[2].position
   Fs.files["log"][first_end..links[2].position].copy_from(other_attempt.drain())
-  expect committed(log) == ([links[0]], first_end)
+  expect committed(log) == ([links[0]], first_end) and not log.has_commit_from(1, first_end)
 }

@@ -42,9 +42,16 @@ fn Store.recover(edit self, had_index: Bool) {
   (commits, touched) = @catch_up()
   has_tail = @index.log_end < @log.size()
 
-  // Damage in the log looks just like an unfinished commit, but dropping it would lose saved work.
+  // Damage in the log can look like an unfinished commit, but dropping it would lose saved work.
   if has_tail and not had_index { fail Refusal.index_and_log_lost }
   if (has_tail or is_rebuild) and @has_page_ahead() { fail Refusal.index_and_log_lost }
+
+  // A compacted log is saved with its first commit, and any other is finished before the next.
+  generation = @index.header.generation
+  if is_rebuild and generation > 1 and commits == 0 { fail Refusal.index_and_log_lost }
+  if has_tail and @log.has_commit_from(generation, @index.log_end) {
+    fail Refusal.index_and_log_lost
+  }
 
   if has_tail {
     @log.cut_to(@index.log_end)
