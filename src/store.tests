@@ -377,6 +377,20 @@ test "an index or a log from before compacting doesn't undo later commits" {
   expect Operator.events.first() == event
 }
 
+test "a write doesn't spoil a compacted log whose header it couldn't read" {
+  var db = two_pages()
+  stale = copy Fs.files["db/index"]
+  db.compact()
+  _ = take db
+  Fs.files["db/index"] = stale  // As after a kill, between saving the log and the index.
+
+  Disk.read_at.answer_next(:failed(:other))
+  db = open("db")
+  write_text(edit db, 1, "later") catch io.Error(_) {}
+  _ = take db
+  expect read_text(open("db"), 0) == "one two three"
+}
+
 // Each commit logs a whole page, so this passes the log's budget once.
 fn churn(edit db: Store) {
   for round in 0..300 { write_text(edit db, 0, "{round % 10}".repeat(page.capacity)) }
