@@ -331,3 +331,43 @@ test "through crash after crash, the store opens and has each acknowledged chang
     expect db.scrub() is store.Scrubbed { reimaged: 0, lost: 0, .. }
   }
 }
+
+test "after a crash while compacting, no call that then fails keeps the store from opening" {
+  set_time_limit(120s)
+  var db = new_store(), model = Model()
+  for id in 0..each(2, 0) {
+    apply_to_both(edit db, edit model, Edit { key: key_of(id), value: ['a'] })
+  }
+
+  Disk.power_loss_after = each(0..12)
+  db.compact() catch _ {}
+  _ = take db
+  Disk.restart(0)
+  Disk.power_loss_after = -1
+
+  crashed = copy Fs.files
+  change = Edit { key: key_of(0), value: ['c'] }
+  var changed = copy model
+  apply_to_model(edit changed, change)
+
+  // It stops at the first run that needs fewer calls than are let through.
+  for calls in 0..1000 {
+    Fs.files = crashed
+    Fs.failing_calls = [calls]
+    is_acknowledged = {
+      var reopened = store.open("db")
+      apply(edit reopened, [change])
+      true
+    } catch _ {
+      false
+    }
+
+    was_spared = not replace(edit Fs.failing_calls, []).is_empty()
+    found = scanned(store.open("db"))
+    expect found == entries_of(changed) or (not is_acknowledged and found == entries_of(model))
+    if was_spared {
+      expect is_acknowledged
+      break
+    }
+  }
+}
