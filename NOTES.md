@@ -37,6 +37,8 @@
 - If the index is lost and the log is also damaged or ends in an unfinished commit, the store
   refuses to open, since nothing can vouch for its pages' versions. So it does if the index is
   outdated, and the log is damaged in a later commit that's known to have been finished.
+- If the disk won't read the log's header, nor any page's newest record, reads go on, but changes
+  fail until `compact` has replaced the log.
 - The log is compacted when it passes three times the pages' size plus 1 MiB, but never while a page
   is lost. Freed pages are reused, and the file of pages never shrinks.
 - `inject` won't destroy a page's only good copy without `--allow-loss`, and `drill` never will.

@@ -37,6 +37,19 @@ fn starting_index(saved: Index?, header: Header?) -> Index? {
   }
 }
 
+// `open` goes by the index if the disk won't read the log's header. That log may be of a later
+// generation, which a change would spoil, so this has to rule that out first.
+fn Store.confirm_generation(self) {
+  header = @log.header() catch e {
+    if @index.chains.any(entry => @record_at(entry.head) is not none) { return }
+    fail e
+  }
+
+  if header is some(found) and found.generation > @index.header.generation {
+    fail io.error("{@folder}/log", :changed)
+  }
+}
+
 fn Store.recover(edit self, had_index: Bool) {
   is_rebuild = @index.log_end == 0
   (commits, touched) = @catch_up()
@@ -54,6 +67,7 @@ fn Store.recover(edit self, had_index: Bool) {
   }
 
   if has_tail {
+    @confirm_generation()
     @log.cut_to(@index.log_end)
     Operator.tell(:dropped_unfinished_commit)
   }

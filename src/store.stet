@@ -227,6 +227,7 @@ fn Store.save(edit self, records: [Record], changed: [Page]) {
   }
 
   if records.is_empty() { return }
+  @confirm_generation()
   var batch = Batch.at(@index.header.generation, @index.log_end)
   links = records.map(record => batch.add_record(record))
   batch.end_commit()

@@ -391,6 +391,18 @@ test "a write doesn't spoil a compacted log whose header it couldn't read" {
   expect read_text(open("db"), 0) == "one two three"
 }
 
+test "without the log's header, a write goes ahead only if a record shows whose log it is" {
+  var db = two_pages()
+  after = Page { number: 2, version: 1, content: ['x'] }
+  records = [chain.image_record(after, none)]
+  for _ in 0..3 { Disk.read_at.answer_next(:failed(:other)) }  // The header, and both chains.
+  expect db.save(records, [after]) fails io.Error { reason: :other, .. }
+
+  for _ in 0..2 { Disk.read_at.answer_next(:failed(:other)) }
+  db.save(records, [after])
+  expect read_text(db, 2) == "x"
+}
+
 // Each commit logs a whole page, so this passes the log's budget once.
 fn churn(edit db: Store) {
   for round in 0..300 { write_text(edit db, 0, "{round % 10}".repeat(page.capacity)) }
