@@ -136,6 +136,17 @@ test "a drill fails if a page isn't the same afterwards" with scenarios {
   })
 }
 
+test "a scrub fails if it can't write a page back" with scenarios {
+  with_catalog(() => {
+    flip_bit("pages", 100)
+    scrubbed =
+      simulate(replay: "error(Disk.write_at, 1, failed(full))", () => { run_command("db scrub") })
+
+    expect scrubbed.exit_code == 2
+    expect scrubbed.stdout == "pages: 0 sound, 0 repaired, 0 reimaged, 0 lost, 1 not written\n"
+  })
+}
+
 test "a full chain gives way to a fresh image" with scenarios {
   with_catalog(() => {
     expect run_command("db put M31 spirals") == CommandResult {}
