@@ -458,6 +458,24 @@ test "a lost page doesn't stop a scrub from mending another page's chain" {
   expect read_text(db, 1) == "other"
 }
 
+test "whichever write fails, a scrub counts a page as mended only if it lasts" {
+  position = two_pages().index.chains[1].head
+  Fs.files["db/log"][position] ^= 1
+  var db = open("db")
+  db.pages.write(0, List.filled(page.size, u8(0)))
+  db.pages.sync()
+
+  Fs.failing_changes = [each(0..20)]
+  counts = db.scrub() catch io.Error(_) { return }
+  Fs.failing_changes = []
+  _ = take db
+  Disk.restart(0)
+
+  db = open("db")
+  well = [u32(0), 1].count(number => db.check(number) is :sound(_))
+  expect counts.sound + counts.repaired + counts.reimaged <= well
+}
+
 test "whichever byte of the log is damaged, a scrub makes it whole" {
   set_time_limit(120s)
   _ = two_pages()
