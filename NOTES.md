@@ -30,6 +30,7 @@
   output, so `load` and `scan` keep their rows in memory.
 - A change is saved once the log has it. If writing its pages or the index then fails, that's
   reported, and the command still succeeds. A command that's killed may have saved its change.
+- A scrub that can't write a page counts it as "not written", and exits with 2.
 - A sound page with a broken chain gets a fresh image at its next change, or the next scrub.
 - A page that's newer than both the index and the log is reported, and isn't rolled back. A write
   that would take it for a free or a new page is refused. If the index is lost or knows of no page

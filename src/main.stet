@@ -134,9 +134,13 @@ fn scan(folder: Path, options: ScanOptions) -> Outcome {
 
 fn scrub(folder: Path) -> Outcome {
   var db = store.open(folder)
-  store.Scrubbed { sound, repaired, reimaged, lost } = db.scrub()
-  summary = "pages: {sound} sound, {repaired} repaired, {reimaged} reimaged, {lost} lost\n"
-  Outcome { output: summary.into_bytes(), exit_code: if lost == 0 { 0 } else { exit_data_lost } }
+  store.Scrubbed { sound, repaired, reimaged, lost, unwritten } = db.scrub()
+  var summary = "pages: {sound} sound, {repaired} repaired, {reimaged} reimaged, {lost} lost"
+  if unwritten > 0 { summary.add(", {unwritten} not written") }
+  Outcome {
+    output: concat([summary, "\n"]),
+    exit_code: if lost > 0 { exit_data_lost } else if unwritten > 0 { exit_failed } else { 0 },
+  }
 }
 
 fn drill(folder: Path, options: DrillOptions) -> Outcome {

@@ -99,12 +99,13 @@ pub fn Store.read(self, number: PageNumber) -> Page fails Loss {
 
   match @check(number) {
     :sound(found) => found
-    :damaged(:ahead(found)) => fail Loss.ahead_of_log(number, found)
-    :damaged(damage) => @repair(number, damage)
+    :damaged(damage) => @repair(number, damage).rebuilt
   }
 }
 
-fn Store.repair(self, number: PageNumber, damage: Damage) -> Page fails Loss {
+data Repaired { rebuilt: Page, is_written: Bool }
+
+fn Store.repair(self, number: PageNumber, damage: Damage) -> Repaired fails Loss {
   claim if succeeds {
     any Operator.tell(event) returned _ { event is :repaired(repair) and repair.number == number }
   }
@@ -121,11 +122,12 @@ fn Store.repair(self, number: PageNumber, damage: Damage) -> Page fails Loss {
     }
   }
 
+  if damage is :ahead(found) { fail Loss.ahead_of_log(number, found) }
   rebuilt = @rebuild(number) catch broken { fail Loss.broken_chain(damage, broken) }
   changes = @index.chains[number].length
   Operator.tell(:repaired(Repair { number, damage, version: rebuilt.version, changes }))
-  @write_pages([rebuilt])
-  rebuilt
+  is_written = @write_pages([rebuilt])
+  Repaired { rebuilt, is_written }
 }
 
 // Rebuilds the page from the log, and writes nothing.
@@ -174,7 +176,7 @@ pub fn Store.commit(edit self, contents: Map<PageNumber, Content>) {
   }
 
   earlier_log_end = @index.log_end
-  @save(records, changed)
+  _ = @save(records, changed)
   @compact_if_due(earlier_log_end)
 }
 
@@ -211,7 +213,8 @@ spec fn is_log_synced() -> Bool {
     and after io.Appender.add(_, _) returned _ { io.Appender.sync returned _ }
 }
 
-fn Store.save(edit self, records: [Record], changed: [Page]) {
+// Returns whether the pages were written too.
+fn Store.save(edit self, records: [Record], changed: [Page]) -> Bool {
   // Neither a page nor the index ever gets ahead of the log.
   claim before PageFile.write(_, _, _) { is_log_synced() }
   claim before io.save(_, _, _) { is_log_synced() }
@@ -226,7 +229,7 @@ fn Store.save(edit self, records: [Record], changed: [Page]) {
     any Batch.end_commit(ended) returned _ { ended == appended }
   }
 
-  if records.is_empty() { return }
+  if records.is_empty() { return true }
   @confirm_generation()
   var batch = Batch.at(@index.header.generation, @index.log_end)
   links = records.map(record => batch.add_record(record))
@@ -238,21 +241,24 @@ fn Store.save(edit self, records: [Record], changed: [Page]) {
   }
 
   @index.log_end = batch.end
-  @write_pages(changed)
+  are_written = @write_pages(changed)
   @save_index()
+  are_written
 }
 
 // This and `save_index` only write what the log already has, so their failure isn't the request's.
-// A page that wasn't written is rebuilt when it's next read.
-fn Store.write_pages(self, changed: [Page]) {
+// It returns false then, and a page that wasn't written is rebuilt when it's next read.
+fn Store.write_pages(self, changed: [Page]) -> Bool {
   claim (any Operator.tell(event) returned _ { event is :write_deferred(_) })
     or after PageFile.write(_, _, _) returned _ { io.File.sync returned _ }
 
   {
     for each in changed { @pages.write(each.number, each.encode()) }
     @pages.sync()
+    true
   } catch e {
     Operator.tell(:write_deferred(e.unquoted()))
+    false
   }
 }
 

@@ -399,7 +399,7 @@ test "without the log's header, a write goes ahead only if a record shows whose 
   expect db.save(records, [after]) fails io.Error { reason: :other, .. }
 
   for _ in 0..2 { Disk.read_at.answer_next(:failed(:other)) }
-  db.save(records, [after])
+  expect db.save(records, [after])
   expect read_text(db, 2) == "x"
 }
 

@@ -35,35 +35,46 @@ fn Store.compact_if_due(edit self, earlier_log_end: Size) {
   @compact() catch e { Operator.tell(:compaction_deferred("{e}")) }
 }
 
-// Counts of pages. One that's `reimaged` was sound, but its chain was broken.
-pub data Scrubbed { sound: Int = 0, repaired: Int = 0, reimaged: Int = 0, lost: Int = 0 }
+// Counts of pages. One that's `reimaged` was sound, but its chain was broken. One that's
+// `unwritten` is safe in the log, but couldn't be written to the file of pages.
+pub data Scrubbed {
+  sound: Int = 0,
+  repaired: Int = 0,
+  reimaged: Int = 0,
+  lost: Int = 0,
+  unwritten: Int = 0,
+}
 
 // Checks every page and every chain, and mends each from the other. Reading a sound page doesn't
 // look at its chain, so this is what finds a quiet page's broken chain before it's needed.
 pub fn Store.scrub(edit self) -> Scrubbed {
-  var counts = Scrubbed {}, images = List<Record>(), reimaged = List<Page>()
+  var counts = Scrubbed {}, reimaged = List<Page>()
   for number in 0..@page_count() {
-    was_sound = @check(number) is :sound(_)
-    current = @read(number) catch loss {
-      Operator.tell(:lost(loss))
-      counts.lost += 1
-      continue
-    }
+    match @check(number) {
+      :sound(current) => if @chain_break(number) is some(broken) {
+        Operator.tell(:chain_broken(broken))
+        reimaged.push(Page { ..current, version: current.version + 1 })
+      } else {
+        counts.sound += 1
+      }
+      :damaged(damage) => {
+        repaired = @repair(number, damage) catch loss {
+          Operator.tell(:lost(loss))
+          counts.lost += 1
+          continue
+        }
 
-    if not was_sound {
-      counts.repaired += 1
-    } else if @chain_break(number) is some(broken) {
-      Operator.tell(:chain_broken(broken))
-      after = Page { ..current, version: current.version + 1 }
-      images.push(chain.image_record(after, @index.chains[number].head))
-      reimaged.push(after)
-      counts.reimaged += 1
-    } else {
-      counts.sound += 1
+        if repaired.is_written { counts.repaired += 1 } else { counts.unwritten += 1 }
+      }
     }
   }
 
-  @save(images, reimaged)
+  images = reimaged.map(after => chain.image_record(after, @index.chains[after.number].head))
+  if @save(images, reimaged) {
+    counts.reimaged += reimaged.size
+  } else {
+    counts.unwritten += reimaged.size
+  }
 
   // Damage that no chain runs through would still stop the index from being rebuilt.
   if counts.lost == 0 and not @is_log_whole() {
