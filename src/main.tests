@@ -147,6 +147,25 @@ test "a scrub fails if it can't write a page back" with scenarios {
   })
 }
 
+test "a free page that's lost isn't lost data, and doesn't stop upkeep" with scenarios {
+  command = each("scrub", "compact")
+  with_catalog(() => {
+    expect run_command("db load", input: "M31\t{"x".repeat(5000)}") == CommandResult {}
+    for change in ["delete M87", "delete M31", "put M31 spiral"] {
+      expect run_command("db {change}") == CommandResult {}
+    }
+
+    for fault in ["record 1", "zero 1 --allow-loss"] {
+      expect run_command("db inject {fault}").exit_code == 0
+    }
+
+    mended = run_command("db {command}")
+    expect mended.exit_code == 0 and mended.stderr.contains("page 1 is damaged, but holds no data")
+    expect run_command("db scrub").exit_code == 0
+    expect run_command("db scan") == CommandResult { stdout: "M31\tspiral\n" }
+  })
+}
+
 test "a full chain gives way to a fresh image" with scenarios {
   with_catalog(() => {
     expect run_command("db put M31 spirals") == CommandResult {}
