@@ -2,6 +2,7 @@ import io
 import random
 import system { FakeDisk }
 import ./events { Operator }
+import ./faults
 import ./helpers { Listener, new_store }
 
 with Operator = Listener {}, Fs, Disk, FileInfo, FileControl = FakeDisk.new()
@@ -292,6 +293,30 @@ test "each answer is right or is refused, if all three files are damaged" (seed:
     var model = copy saved
     for _ in 0..2 { _ = carry_on(edit model, edit rng) }
   }
+}
+
+test "upkeep finds data lost just when a scan does, whichever pages are destroyed" (seed: u32) {
+  var model = Model(), rng = random.new(seed)
+  _ = drawn_history(edit model, edit rng)
+  var db = store.open("db")
+  for _ in 0..3 {
+    apply_to_both(edit db, edit model, Edit { ..drawn_edit(edit rng), value: none })
+  }
+
+  for number in 0..db.page_count() {
+    if not rng.chance(if db.is_empty_page(number) { 0.7 } else { 0.1 }) { continue }
+    for fault in [faults.Fault.record, :zero] {
+      faults.inject(db, fault, number, edit rng, allows_loss: true)
+    }
+  }
+
+  _ = take db
+  db = store.open("db")
+  is_whole = scan(db, KeyRange {}, _ => {}).is_empty()
+  if rng.chance(0.5) { expect (db.scrub().lost == 0) == is_whole }
+  if is_whole { db.compact() } else { expect db.compact() fails Loss.broken_chain(_, _) }
+  expect (db.scrub().lost == 0) == is_whole
+  expect (expect_right_or_refused(db, model) == 0) == is_whole
 }
 
 fn entries_of(model: Model) -> List<Entry> {
