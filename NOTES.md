@@ -40,7 +40,9 @@
   outdated, and the log is damaged in a later commit that's known to have been finished.
 - If the disk won't read the log's header, nor any page's newest record, reads go on, but changes
   fail until `compact` has replaced the log.
-- The log is compacted when it passes three times the pages' size plus 1 MiB, but never while a page
-  is lost. Freed pages are reused, and the file of pages never shrinks.
+- The log is compacted when it passes three times the pages' size plus 1 MiB, but never while data
+  is lost. If that fails or is cut short, it's tried again at the next multiple of that size.
+- Freed pages are reused, and the file of pages never shrinks. A free page that can't be rebuilt
+  isn't lost data: `scrub` and `compact` report it, and give it a fresh image.
 - `inject` won't destroy a page's only good copy without `--allow-loss`, and `drill` never will.
 - `inject stale` needs the page's previous version to be in the log, so not just after `compact`.

@@ -24,6 +24,7 @@ pub type Event =
   | repaired(Repair)
   | lost(Loss)
   | chain_broken(Break)
+  | free_page_reimaged(Break)
   | write_deferred(reason: Text)
   | compaction_deferred(reason: Text)
   | index_rebuilt
@@ -43,6 +44,9 @@ pub Event is Shown {
       :lost(loss) => "{loss}"
       :chain_broken(broken) =>
         "page {broken.number} is sound, but needs a fresh image, as its chain is broken: {broken}"
+      :free_page_reimaged(broken) =>
+        "page {broken.number} is damaged, but holds no data, and just needs a fresh image, as its "
+          + "chain is broken: {broken}"
       :write_deferred(reason) => "a write failed, but the log has its data: {reason}"
       :compaction_deferred(reason) => "the log wasn't compacted: {reason}"
       :index_rebuilt => "rebuilt the index from the log"

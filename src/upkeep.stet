@@ -5,14 +5,15 @@ part of store
 const log_growth_factor = 3
 const log_slack = 1 << 20
 
-// Replaces the log with one that has just a fresh image of each page. It fails if a page is lost,
+// Replaces the log with one that has just a fresh image of each page. It fails if data is lost,
 // since what's left of that page's chain is all that anyone could salvage.
 pub fn Store.compact(edit self) {
   var index = Index(Header { ..@index.header, generation: @index.header.generation + 1 })
   var batch = Batch.for_new_log(index.header)
   io.save_with("{@folder}/log", add => {
     for number in 0..@page_count() {
-      link = batch.add_record(chain.image_record(@read(number), none))
+      current = @read(number) catch loss { @stand_in(number, loss) }
+      link = batch.add_record(chain.image_record(current, none))
       if not index.add(link) { panic("a new index takes each page's image in turn") }
       add(batch.drain())
     }
@@ -28,6 +29,16 @@ pub fn Store.compact(edit self) {
   @save_index()
 }
 
+// A free page is known from the index alone. For any other, this fails with the loss.
+fn Store.stand_in(self, number: PageNumber, loss: Loss) -> Page fails Loss {
+  stamp = @index.chains[number].stamp
+  blank = Page { number, version: stamp.version, content: [] }
+  :broken_chain(_, broken) = loss else fail loss
+  if blank.stamp() != stamp { fail loss }
+  Operator.tell(:free_page_reimaged(broken))
+  blank
+}
+
 // If compacting fails, it's tried again at the next multiple of the budget, and not at each commit.
 fn Store.compact_if_due(edit self, earlier_log_end: Size) {
   budget = log_growth_factor * Int(@page_count()) * page.size + log_slack
@@ -35,7 +46,7 @@ fn Store.compact_if_due(edit self, earlier_log_end: Size) {
   @compact() catch e { Operator.tell(:compaction_deferred("{e}")) }
 }
 
-// Counts of pages. One that's `reimaged` was sound, but its chain was broken. One that's
+// Counts of pages. One that's `reimaged` was sound or free, but its chain was broken. One that's
 // `unwritten` is safe in the log, but couldn't be written to the file of pages.
 pub data Scrubbed {
   sound: Int = 0,
@@ -53,14 +64,19 @@ pub fn Store.scrub(edit self) -> Scrubbed {
     match @check(number) {
       :sound(current) => if @chain_break(number) is some(broken) {
         Operator.tell(:chain_broken(broken))
-        reimaged.push(Page { ..current, version: current.version + 1 })
+        reimaged.push(current)
       } else {
         counts.sound += 1
       }
       :damaged(damage) => {
         repaired = @repair(number, damage) catch loss {
-          Operator.tell(:lost(loss))
-          counts.lost += 1
+          blank = @stand_in(number, loss) catch _ {
+            Operator.tell(:lost(loss))
+            counts.lost += 1
+            continue
+          }
+
+          reimaged.push(blank)
           continue
         }
 
@@ -69,6 +85,7 @@ pub fn Store.scrub(edit self) -> Scrubbed {
     }
   }
 
+  for edit each in reimaged { each.version += 1 }
   images = reimaged.map(after => chain.image_record(after, @index.chains[after.number].head))
   if @save(images, reimaged) {
     counts.reimaged += reimaged.size
