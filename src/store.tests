@@ -377,6 +377,16 @@ test "an index or a log from before compacting doesn't undo later commits" {
   expect Operator.events.first() == event
 }
 
+test "a longer log from before compacting isn't reported as an unfinished commit" {
+  var db = two_pages()
+  stale = copy Fs.files["db/log"]
+  db.compact()
+  _ = take db
+  expect stale.size > Fs.files["db/log"].size
+  Fs.files["db/log"] = stale
+  expect read_text(open("db"), 0) == "one two three" and Operator.events == [:log_damaged]
+}
+
 test "a write doesn't spoil a compacted log whose header it couldn't read" {
   var db = two_pages()
   stale = copy Fs.files["db/index"]
