@@ -150,6 +150,8 @@ test "no answer is wrong or refused, whichever one file is damaged between scrub
     expect scanned(db) == model.keys().sorted().map(key => Entry { key, value: model[key] })
     expect db.scrub().lost == 0
     for number in 0..db.page_count() { expect db.links(number).size <= limit + 1 }
+    expect not Operator.events.has(:dropped_unfinished_commit)  // Nothing has crashed.
+    if rng.chance(0.3) { db.compact() }
     _ = take db
 
     name = ["db/pages", "db/log", "db/index"][rng.below(3)]
