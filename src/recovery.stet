@@ -14,7 +14,7 @@ pub fn open(folder: Path) -> Store {
   if header != index.header or log.size() < index.log_end { Operator.tell(:log_damaged) }
 
   var store = Store { folder, lock, pages: page_file.open("{folder}/pages"), log, index }
-  if store.log.size() > store.index.log_end { store.recover(had_index: saved is not none) }
+  if store.log.size() > store.index.log_end { store.recover(header, had_index: saved is not none) }
 
   // An empty catalog answers without reading a page, so no read would find one that's ahead.
   if store.page_count() == 0 and store.has_page_ahead() { fail Refusal.index_and_log_lost }
@@ -50,7 +50,7 @@ fn Store.confirm_generation(self) {
   }
 }
 
-fn Store.recover(edit self, had_index: Bool) {
+fn Store.recover(edit self, header: Header?, had_index: Bool) {
   is_rebuild = @index.log_end == 0
   (commits, touched) = @catch_up()
   has_tail = @index.log_end < @log.size()
@@ -69,7 +69,8 @@ fn Store.recover(edit self, had_index: Bool) {
   if has_tail {
     @confirm_generation()
     @log.cut_to(@index.log_end)
-    Operator.tell(:dropped_unfinished_commit)
+    is_outdated_log = header is some(found) and found.generation < generation
+    if not is_outdated_log { Operator.tell(:dropped_unfinished_commit) }
   }
 
   // A commit's pages are written after its sync, so only they can show that it succeeded.
