@@ -75,6 +75,7 @@ pub fn scan(db: Store, range: KeyRange, handle: fn(Entry)) -> List<Loss> {
 // Makes all of these edits in one commit. Of several to one key, the last wins.
 pub fn apply(edit db: Store, take edits: List<Edit>) {
   claim never uses files except [Store.read, Store.commit]
+  claim if succeeds { Store.commit returned _ }
 
   edits.sort_with((a, b) => a.key < b.key)
   var draft = Draft(db)

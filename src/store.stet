@@ -160,6 +160,9 @@ pub fn Store.record_at(self, position: Size) -> Record? {
 pub fn Store.commit(edit self, contents: Map<PageNumber, Content>) {
   claim never uses files except [files.read, Store.read, Store.save, Store.compact]
 
+  // It succeeds only if the save did, and `save` says what that takes.
+  claim if succeeds { Store.save returned _ }
+
   var records = List<Record>(), changed = List<Page>()
   for number in contents.keys().sorted() {
     var after = Page { number, version: 1, content: contents[number] }

@@ -8,6 +8,13 @@ const log_slack = 1 << 20
 // Replaces the log with one that has just a fresh image of each page. It fails if data is lost,
 // since what's left of that page's chain is all that anyone could salvage.
 pub fn Store.compact(edit self) {
+  // The old chains are gone afterwards, so each image has to be of the page that the index expects.
+  claim before Batch.add_record(_, record) {
+    record.step is :image(content)
+      and Page { number: record.stamp.number, version: record.stamp.version, content }.stamp()
+        == (old @index).chains[record.stamp.number].stamp
+  }
+
   var index = Index(Header { ..@index.header, generation: @index.header.generation + 1 })
   var batch = Batch.for_new_log(index.header)
   io.save_with("{@folder}/log", add => {
