@@ -12,6 +12,12 @@
   has no whole commit from there on, or if it has been compacted since and its header is damaged.
   The store then goes back to before that commit, and may cut off the rest of the log. The
   alternative is a record outside these files.
+- **Should there be a way to force open a store that refuses?** There's none, even if every page is
+  sound. A crash and one damaged file are enough, such as a torn commit and then a lost index. The
+  alternative is a salvage command, whose rows might be outdated.
+- **May a slow reader of the reports hold up other commands?** It does. Each repair is printed as it
+  happens, so `drill 2>&1 | less` keeps the store once the pipe is full. The alternative is to print
+  them at the end, and lose them if the command is killed.
 
 ## Rules that must always hold
 1. I'm never given data from a damaged page, or from an old one whose checksum is valid.
@@ -30,6 +36,9 @@
   output, so `load` and `scan` keep their rows in memory.
 - A change is saved once the log has it. If writing its pages or the index then fails, that's
   reported, and the command still succeeds. A command that's killed may have saved its change.
+- If recovery finds commits whose pages weren't written, it first copies the whole log, in case
+  their sync had failed. If it can't, as on a full disk, it says so and goes on, and a power cut may
+  then break those pages' chains.
 - A scrub that can't write a page counts it as "not written", and exits with 2.
 - A sound page with a broken chain gets a fresh image at its next change, or the next scrub.
 - A page that's newer than both the index and the log is reported, and isn't rolled back. A write
