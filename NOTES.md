@@ -58,3 +58,5 @@ None.
   `salvage` records that.
 - `salvage` gives up nothing, and exits with 3, if the store refuses to open or any page is newer
   than both the index and the log.
+- A store has at most 2^30 pages, which is 4 TiB. Stores from before `salvage` was added still open,
+  but once one is written to, a program from before then can't read it.

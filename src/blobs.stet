@@ -1,13 +1,39 @@
-// A blob is any number of bytes, in a linked list of pages. Each page's content is the next page's
-// number and then a piece of the blob. A page with no content at all is free.
+// A blob is any number of bytes, in a linked list of pages. Each page's content is a link and then
+// a piece of the blob. A page with no content at all is free.
+//
+// A link has the next page's number, and in its top two bits, a mark.
 import ./page { Content, PageNumber }
 import ./store { Store }
 
 const link_size = 4
+const mark_unit: u32 = 1 << 30
 pub const bytes_per_page = page.capacity - link_size
 
 // Page 0 always begins a blob, so no link can lead to it.
 const no_next_page: PageNumber = 0
+
+// Whether a page begins its blob. Once the page before is lost, nothing else shows that, since a
+// piece of a long row may look like anything. Older versions of this program left pages unmarked.
+pub type Mark = unmarked | first | later
+
+pub data Piece { mark: Mark, next: PageNumber?, bytes: [u8] }
+
+pub fn Piece.encode(self) -> Content {
+  next = @next else no_next_page
+  if next >= mark_unit { panic("a store has fewer than 2^30 pages") }
+  link = u32(Int(@mark)) * mark_unit + next
+  concat([link.le_bytes(), @bytes])
+}
+
+pub fn piece_in(content: [u8]) -> Piece? {
+  link = try content.le32(0)
+  next = link % mark_unit
+  Piece {
+    mark: try Mark.all.get(link / mark_unit),
+    next: if next == no_next_page { none } else { next },
+    bytes: content[link_size..],
+  }
+}
 
 pub data Blob { pages: List<PageNumber> = [], bytes: List<u8> = [] }
 
@@ -15,10 +41,10 @@ pub fn read(source: Store, first: PageNumber) -> Blob {
   var blob = Blob {}, number = first
   loop {
     content = source.read(number).content
+    piece = piece_in(content) else panic("a blob's pages aren't free")
     blob.pages.push(number)
-    blob.bytes.extend(content[link_size..])
-    number = content.load_le32(0)
-    if number == no_next_page { return blob }
+    blob.bytes.extend(piece.bytes)
+    number = piece.next else return blob
   }
 }
 
@@ -48,8 +74,8 @@ pub fn Draft.write(edit self, old_pages: [PageNumber], bytes: [u8]) -> PageNumbe
   while pages.size < pieces.size { pages.push(@allocate()) }
 
   for at, piece in pieces {
-    next = pages.get(at + 1) else no_next_page
-    @contents[pages[at]] = concat([next.le_bytes(), piece])
+    mark: Mark = if at == 0 { :first } else { :later }
+    @contents[pages[at]] = Piece { mark, next: pages.get(at + 1), bytes: piece }.encode()
   }
 
   pages[0]

@@ -34,3 +34,21 @@ test "a free page that's lost doesn't stop a write" {
   var reopened = store.open("db")
   expect save(edit reopened, [], 5) == [1]
 }
+
+fn marks_of(db: Store, pages: [PageNumber]) -> List<Mark> {
+  pages.filter_map(number => piece_in(db.read(number).content)?.mark)
+}
+
+test "an unmarked blob still reads, and is marked when it's next written" {
+  var db = new_store()
+  bytes = bytes_of_size(bytes_per_page + 1)
+  var contents = Map<PageNumber, Content>()
+  contents[0] = concat([u32(1).le_bytes(), bytes[..bytes_per_page]])
+  contents[1] = concat([u32(0).le_bytes(), bytes[bytes_per_page..]])
+  db.commit(contents)
+  expect read(db, 0) == Blob { pages: [0, 1], bytes }
+  expect marks_of(db, [0, 1]) == [:unmarked, :unmarked]
+
+  expect save(edit db, [0, 1], bytes.size) == [0, 1]
+  expect marks_of(db, [0, 1]) == [:first, :later]
+}
