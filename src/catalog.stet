@@ -5,11 +5,13 @@
 // node is removed when it's empty, and isn't merged before that.
 import ./blobs { Draft }
 import ./events { Loss }
+import ./key_ranges { KeyRange }
 import ./node { Edit, Entry, Node }
 import ./page { PageNumber }
 import ./store { Store }
 
-const root_page: PageNumber = 0
+pub const root_page: PageNumber = 0
+const page_number_size = 4
 
 data Stored { pages: List<PageNumber>, node: Node }
 
@@ -25,6 +27,26 @@ fn read_node(db: Store, first: PageNumber) -> Stored {
 }
 
 fn child_page(child: Entry) -> PageNumber { child.value.load_le32(0) }
+
+// Whether the tree could have this node, other than as an empty root.
+pub fn is_well_formed(candidate: Node) -> Bool {
+  Node { kind, entries } = candidate
+  for at in 1..entries.size {
+    if (kind is :leaf or at > 1) and entries[at - 1].key >= entries[at].key { return false }
+  }
+
+  not entries.is_empty()
+    and (kind is :leaf or entries.all(child => child.value.size == page_number_size))
+}
+
+// Returns each child's first page and the keys that are looked for in it, given those of its
+// branch.
+pub fn children_of(entries: [Entry], range: KeyRange) -> List<(PageNumber, KeyRange)> {
+  List.filled_by(entries.size, at => {
+    from = if at == 0 { range.from } else { entries[at].key }
+    (child_page(entries[at]), KeyRange { from, to: entries.get(at + 1)?.key else range.to })
+  })
+}
 
 // Returns the position of the child that would hold this key.
 fn child_for(children: [Entry], key: [u8]) -> Int {
@@ -42,11 +64,6 @@ pub fn get(db: Store, key: [u8]) -> List<u8>? {
   current.entries.first_where(entry => entry.key == key)?.value
 }
 
-// The keys from `from` up to, but not including, `to`.
-pub data KeyRange { from: List<u8> = [], to: List<u8>? = none }
-
-fn KeyRange.ends_by(self, key: [u8]) -> Bool { @to is some(to) and to <= key }
-
 // Passes on the entries in order. It carries on past pages that are lost, and returns those.
 pub fn scan(db: Store, range: KeyRange, handle: fn(Entry)) -> List<Loss> {
   claim never uses files except [Store.read]
@@ -61,7 +78,7 @@ pub fn scan(db: Store, range: KeyRange, handle: fn(Entry)) -> List<Loss> {
     Node { kind, entries } = stored.node
     match kind {
       :leaf => for entry in entries {
-        if range.from <= entry.key and not range.ends_by(entry.key) { handle(entry) }
+        if range.has(entry.key) { handle(entry) }
       }
       :branch => for at in reverse child_for(entries, range.from)..entries.size {
         if at == 0 or not range.ends_by(entries[at].key) { pending.push(child_page(entries[at])) }

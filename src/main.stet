@@ -3,15 +3,17 @@ import cli
 import io
 import random
 import system
-import ./catalog { KeyRange }
+import ./catalog
 import ./chain { Break }
 import ./events { Event, Loss, Operator }
 import ./faults { Fault }
+import ./key_ranges { KeyRange }
 import ./listings
 import ./node { Edit }
 import ./page { PageNumber }
 import ./rows
 import ./store
+import ./unchecked
 
 const exit_no_such_key: u8 = 1
 const exit_failed: u8 = 2
@@ -40,8 +42,9 @@ data InitOptions {
 }
 
 data ScanOptions {
-  from: Text?,  // start at this key
-  to: Text?,    // stop before this key
+  from: Text?,      // start at this key
+  to: Text?,        // stop before this key
+  unchecked: Bool,  // as a last resort, read just the pages, whose rows may be outdated
 }
 
 data InjectOptions {
@@ -81,7 +84,10 @@ fn run(folder: Path, command: Command) -> Outcome {
     :get(key) => get(folder, typed(key))
     :delete(key) => change(folder, [Edit { key: typed(key), value: none }])
     :load => change(folder, rows.parse(io.read_stdin()))
-    :scan(options) => scan(folder, options)
+    :scan(options) => {
+      range = KeyRange { from: typed(options.from else ""), to: options.to.map(key => typed(key)) }
+      if options.unchecked { scan_unchecked(folder, range) } else { scan(folder, range) }
+    }
     :pages => Outcome { output: listings.pages(store.open(folder)).into_bytes() }
     :chain(number) => Outcome {
       output: listings.chain(open_with_page(folder, number), number).into_bytes(),
@@ -124,12 +130,17 @@ fn get(folder: Path, key: [u8]) -> Outcome {
   Outcome { output: concat([value, "\n"]) }
 }
 
-fn scan(folder: Path, options: ScanOptions) -> Outcome {
-  range = KeyRange { from: typed(options.from else ""), to: options.to.map(key => typed(key)) }
+fn scan(folder: Path, range: KeyRange) -> Outcome {
   var output = List<u8>()
   losses = catalog.scan(store.open(folder), range, entry => output.extend(rows.line_of(entry)))
   for loss in losses { Operator.tell(:lost(loss)) }
   Outcome { output, exit_code: if losses.is_empty() { 0 } else { exit_data_lost } }
+}
+
+fn scan_unchecked(folder: Path, range: KeyRange) -> Outcome {
+  complain("this scan is unchecked, so rows may be outdated or missing")
+  found = unchecked.scan(folder, range)
+  Outcome { output: found.flat_map(entry => rows.line_of(entry)), exit_code: exit_data_lost }
 }
 
 fn scrub(folder: Path) -> Outcome {

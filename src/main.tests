@@ -18,6 +18,8 @@ fn file(name: Str, folder: Str = "db") -> List<u8> {
   read_file_bytes("{folder}/{name}") else panic("the store has this file")
 }
 
+fn all_files() -> List<List<u8>> { ["pages", "log", "index"].map(name => file(name)) }
+
 fn flip_bit(name: Str, at: Size) {
   var bytes = file(name)
   bytes[at] ^= 1
@@ -204,6 +206,21 @@ test "the listings show damage, and leave it" with scenarios {
     broken = "the record for version 3 at log offset {position} is missing or damaged"
     expect run_command("db pages").stdout == "{damaged}; broken chain: {broken}\n"
     expect run_command("db chain 0") == refused(2, "page 0's chain is broken: {broken}")
+  })
+}
+
+test "an unchecked scan reads a store that refuses to open, and changes nothing" with scenarios {
+  with_catalog(() => {
+    write_file("db/log", concat([file("log"), "a torn commit"]))
+    write_file("db/index", "damaged")
+    expect run_command("db scan") == refused(3, store.Refusal.index_and_log_lost.message)
+
+    files = all_files()
+    warned = refused(3, "this scan is unchecked, so rows may be outdated or missing")
+    expect run_command("db scan --unchecked")
+      == CommandResult { ..warned, stdout: "M31\tspiral\nM87\telliptical\n" }
+    expect run_command("db scan --unchecked --from M4 --to M87") == warned
+    expect all_files() == files
   })
 }
 

@@ -7,6 +7,8 @@ pub type PageFile { file: io.File }
 // Makes an empty file if there's none.
 pub fn open(path: Path) -> PageFile { PageFile { file: io.open_to_write(path) } }
 
+pub fn open_to_read(path: Path) -> PageFile { PageFile { file: io.open(path) } }
+
 pub fn PageFile.count(self) -> u32 { u32(@file.size() / page.size) }
 
 // Returns no bytes if the file ends before the page does.

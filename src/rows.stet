@@ -13,10 +13,14 @@ pub BadRow is Shown {
   }
 }
 
-// Refuses a row that wouldn't read back from its line.
+// Returns why this row wouldn't read back from its line, if it wouldn't.
+pub fn flaw(key: [u8], value: [u8]) -> BadRow? {
+  if key.has('\t') or key.has('\n') { return :bad_key }
+  if value.has('\n') { :bad_value } else { none }
+}
+
 pub fn new_row(take key: List<u8>, take value: List<u8>) -> Edit {
-  if key.has('\t') or key.has('\n') { fail BadRow.bad_key }
-  if value.has('\n') { fail BadRow.bad_value }
+  if flaw(key, value) is some(problem) { fail problem }
   Edit { key, value }
 }
 

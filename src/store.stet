@@ -25,7 +25,7 @@ pub type Store {
   pub readonly index: Index,
 }
 
-fn has_store(folder: Path) -> Bool {
+pub fn has_store(folder: Path) -> Bool {
   ["pages", "log", "index"].any(name => io.exists("{folder}/{name}"))
 }
 
