@@ -35,6 +35,12 @@ pub fn piece_in(content: [u8]) -> Piece? {
   }
 }
 
+// An anchor is a blob's first page that has only a link. No other page has that size, so the index
+// alone shows where it is, even once it's lost.
+pub fn find_anchor(source: Store) -> PageNumber? {
+  source.index.chains.first_where(entry => entry.stamp.content_size == link_size)?.stamp.number
+}
+
 pub data Blob { pages: List<PageNumber> = [], bytes: List<u8> = [] }
 
 pub fn read(source: Store, first: PageNumber) -> Blob {
@@ -66,6 +72,21 @@ pub fn Draft.new(base: Store) -> Draft {
 
 // Writes a blob over `old_pages`, which is empty for a new one. Returns its first page.
 pub fn Draft.write(edit self, old_pages: [PageNumber], bytes: [u8]) -> PageNumber {
+  @write_pieces(old_pages, bytes, :first)
+}
+
+pub fn Draft.write_anchored(edit self, bytes: [u8]) {
+  anchor = @allocate()
+  next = @write_pieces([], bytes, :later)
+  @contents[anchor] = Piece { mark: :first, next, bytes: [] }.encode()
+}
+
+fn Draft.write_pieces(
+  edit self,
+  old_pages: [PageNumber],
+  bytes: [u8],
+  first_mark: Mark,
+) -> PageNumber {
   require not bytes.is_empty()
 
   pieces = bytes.chunks(bytes_per_page).list()
@@ -74,7 +95,7 @@ pub fn Draft.write(edit self, old_pages: [PageNumber], bytes: [u8]) -> PageNumbe
   while pages.size < pieces.size { pages.push(@allocate()) }
 
   for at, piece in pieces {
-    mark: Mark = if at == 0 { :first } else { :later }
+    mark: Mark = if at == 0 { first_mark } else { :later }
     @contents[pages[at]] = Piece { mark, next: pages.get(at + 1), bytes: piece }.encode()
   }
 

@@ -1,4 +1,6 @@
+import random
 import ./events { Event, Operator }
+import ./faults
 import ./store { Store }
 
 pub shared type Listener { pub events: List<Event> = [] }
@@ -26,4 +28,12 @@ pub fn two_pages() -> Store {
   write_text(edit made, 0, "one two")
   write_text(edit made, 0, "one two three")
   made
+}
+
+// Destroys both the page and its chain.
+pub fn lose_page(db: Store, number: u32) {
+  var rng = random.new(1)
+  for fault in [faults.Fault.record, :zero] {
+    faults.inject(db, fault, number, edit rng, allows_loss: true)
+  }
 }

@@ -7,6 +7,7 @@ import ./catalog
 import ./chain { Break }
 import ./events { Event, Loss, Operator }
 import ./faults { Fault }
+import ./gaps
 import ./key_ranges { KeyRange }
 import ./listings
 import ./node { Edit }
@@ -32,6 +33,7 @@ type Command =
   | pages  // list each page's version and health, without repairing it
   | chain(page: PageNumber)  // list a page's last image and the changes since
   | scrub  // check every page and chain, and mend each from the other
+  | gaps  // list the ranges of keys where rows may have been lost
   | compact  // shrink the log to one fresh image of each page
   // damage a page (flip, zero, tear, misdirect, stale) or its chain (record, image)
   | inject(fault: Fault, page: PageNumber, InjectOptions)
@@ -93,6 +95,7 @@ fn run(folder: Path, command: Command) -> Outcome {
       output: listings.chain(open_with_page(folder, number), number).into_bytes(),
     }
     :scrub => scrub(folder)
+    :gaps => Outcome { output: gap_lines(gaps.read(store.open(folder))) }
     :compact => {
       var db = store.open(folder)
       db.compact()
@@ -122,20 +125,31 @@ fn change(folder: Path, take edits: List<Edit>) -> Outcome {
 }
 
 fn get(folder: Path, key: [u8]) -> Outcome {
-  value = catalog.get(store.open(folder), key) else {
-    complain("no such key")
-    return Outcome { exit_code: exit_no_such_key }
+  db = store.open(folder)
+  if catalog.get(db, key) is some(value) { return Outcome { output: concat([value, "\n"]) } }
+  if gaps.read(db).first_where(gap => gap.has(key)) is some(gap) {
+    complain("the key may have been lost, as it's in the gap {gap}")
+    return Outcome { exit_code: exit_data_lost }
   }
 
-  Outcome { output: concat([value, "\n"]) }
+  complain("no such key")
+  Outcome { exit_code: exit_no_such_key }
 }
 
 fn scan(folder: Path, range: KeyRange) -> Outcome {
+  db = store.open(folder)
   var output = List<u8>()
-  losses = catalog.scan(store.open(folder), range, entry => output.extend(rows.line_of(entry)))
+  losses = catalog.scan(db, range, entry => output.extend(rows.line_of(entry)))
+  crossed = gaps.read(db).filter(gap => gap.overlaps(range))
+  _ = take db
+
   for loss in losses { Operator.tell(:lost(loss)) }
-  Outcome { output, exit_code: if losses.is_empty() { 0 } else { exit_data_lost } }
+  for gap in crossed { complain("rows may have been lost in the gap {gap}") }
+  is_whole = losses.is_empty() and crossed.is_empty()
+  Outcome { output, exit_code: if is_whole { 0 } else { exit_data_lost } }
 }
+
+fn gap_lines(all: [KeyRange]) -> List<u8> { all.flat_map(gap => rows.line_of_gap(gap)) }
 
 fn scan_unchecked(folder: Path, range: KeyRange) -> Outcome {
   complain("this scan is unchecked, so rows may be outdated or missing")

@@ -1,4 +1,5 @@
 // The catalog as text, which `scan` prints and `load` reads: a key, a tab and a value on each line.
+import ./key_ranges { KeyRange }
 import ./node { Edit, Entry }
 
 pub type BadRow = no_tab(line_number: Int) | bad_key | bad_value
@@ -25,6 +26,9 @@ pub fn new_row(take key: List<u8>, take value: List<u8>) -> Edit {
 }
 
 pub fn line_of(entry: Entry) -> List<u8> { concat([entry.key, "\t", entry.value, "\n"]) }
+
+// An open end is empty.
+pub fn line_of_gap(gap: KeyRange) -> List<u8> { concat([gap.from, "\t", gap.to else [], "\n"]) }
 
 pub fn parse(text: [u8]) -> List<Edit> {
   var edits = List<Edit>(), line_number = 0

@@ -1,0 +1,30 @@
+// The record of the gaps, which are the ranges of keys where rows may have been lost.
+//
+// It's the store's one anchored blob, so it lasts as rows do, and is found whatever has happened to
+// the tree. A store with no gaps has no record.
+import bytes { Bytes }
+import ./blobs { Draft }
+import ./events { Operator }
+import ./key_ranges { KeyRange }
+import ./store { Store }
+
+data Record { gaps: List<KeyRange> }
+Record is Bytes { is_saved = true }
+
+// Returns the gaps in key order. If their record is lost, every key is in one.
+pub fn read(db: Store) -> List<KeyRange> {
+  anchor = blobs.find_anchor(db) else return []
+  blob = blobs.read(db, anchor) catch loss {
+    Operator.tell(:lost(loss))
+    return [KeyRange {}]
+  }
+
+  record = bytes.try_decode<Record>(blob.bytes) else panic("an anchored blob holds the gaps")
+  record.gaps
+}
+
+// Adds a new record to a draft that frees any old one.
+pub fn write(edit draft: Draft, ranges: [KeyRange]) {
+  if ranges.is_empty() { return }
+  draft.write_anchored(bytes.encode(Record { gaps: key_ranges.merged(ranges) }))
+}
