@@ -55,7 +55,8 @@ None.
 - Gaps that touch or overlap become one, and only `gaps --clear` shrinks any. In a gap, a key that
   was just deleted counts as possibly lost too.
 - Gaps last as rows do. If their record is lost for good, every key counts as in a gap, and
-  `salvage` records that.
+  `salvage` records that. If a page of the tree is lost as well, `gaps --clear` fails with 3 until
+  after a salvage.
 - `salvage` gives up nothing, and exits with 3, if the store refuses to open or any page is newer
   than both the index and the log.
 - A store has at most 2^30 pages, which is 4 TiB. Stores from before `salvage` was added still open,

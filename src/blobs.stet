@@ -57,6 +57,7 @@ pub fn read(source: Store, first: PageNumber) -> Blob {
 // The pages' new contents, for one commit.
 pub type Draft {
   pub readonly contents: Map<PageNumber, Content> = Map(),
+  pub readonly given_up: Set<PageNumber> = Set(),
   free_pages: List<PageNumber>,
   page_count: u32,
 }
@@ -68,6 +69,19 @@ pub fn Draft.new(base: Store) -> Draft {
   }
 
   Draft { free_pages, page_count: base.page_count() }
+}
+
+// Gives up and frees every other page, lost or not. Page 0 can't be free, so unless it's kept, the
+// caller has to write over it.
+pub fn Draft.keeping(base: Store, kept: Set<PageNumber>) -> Draft {
+  var draft = Draft(base)
+  for number in reverse 0..base.page_count() {
+    if base.is_empty_page(number) or kept.has(number) { continue }
+    draft.given_up.add(number)
+    if number != no_next_page { draft.free([number]) }
+  }
+
+  draft
 }
 
 // Writes a blob over `old_pages`, which is empty for a new one. Returns its first page.

@@ -89,6 +89,18 @@ pub fn scan(db: Store, range: KeyRange, handle: fn(Entry)) -> List<Loss> {
   losses
 }
 
+// Returns all of the tree's pages, and fails if one is lost.
+pub fn pages_in_use(db: Store) -> Set<PageNumber> {
+  var used = Set<PageNumber>(), pending: List<PageNumber> = [root_page]
+  while pending.pop() is some(first) {
+    stored = read_node(db, first)
+    used.extend(stored.pages)
+    if stored.node.kind is :branch { pending.append(stored.node.entries.map(child_page)) }
+  }
+
+  used
+}
+
 // Makes all of these edits in one commit. Of several to one key, the last wins.
 pub fn apply(edit db: Store, take edits: List<Edit>) {
   claim never uses files except [Store.read, Store.commit]

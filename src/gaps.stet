@@ -4,6 +4,7 @@
 // the tree. A store with no gaps has no record.
 import bytes { Bytes }
 import ./blobs { Draft }
+import ./catalog
 import ./events { Operator }
 import ./key_ranges { KeyRange }
 import ./store { Store }
@@ -27,4 +28,16 @@ pub fn read(db: Store) -> List<KeyRange> {
 pub fn write(edit draft: Draft, ranges: [KeyRange]) {
   if ranges.is_empty() { return }
   draft.write_anchored(bytes.encode(Record { gaps: key_ranges.merged(ranges) }))
+}
+
+pub fn clear(edit db: Store) {
+  anchor = blobs.find_anchor(db) else return
+  var draft = Draft(db)
+  draft.free(blobs.read(db, anchor).pages) catch loss {
+    // Only the whole tree can show which pages are the rest of a lost record.
+    Operator.tell(:lost(loss))
+    draft = Draft.keeping(db, catalog.pages_in_use(db))
+  }
+
+  db.commit(draft.contents, draft.given_up)
 }

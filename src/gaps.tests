@@ -1,6 +1,5 @@
 import io
 import system { FakeDisk }
-import ./catalog
 import ./helpers { Listener, lose_page, new_store }
 import ./node { Edit }
 
@@ -37,4 +36,29 @@ test "if any page of the record is lost, every key is in a gap" {
   db = store_with_gap()
   lose_page(db, each(u32(1), 2, 3))
   expect read(db) == [KeyRange {}] and Operator.events.last() is some(:lost(_))
+}
+
+test "clearing frees all of the record's pages, even if they're lost" {
+  var db = store_with_gap()
+  for number in u32(1)..=3 {
+    if each(true, false) { lose_page(db, number) }
+  }
+
+  for _ in 0..2 { clear(edit db) }
+  expect read(db) == [] and catalog.get(db, "a") == some(['1'])
+  for number in u32(1)..=3 { expect db.is_empty_page(number) }
+  expect db.scrub() == store.Scrubbed { sound: 4 }
+}
+
+test "clearing gives up no lost page of the tree" {
+  var db = store_with_gap()
+  lose_page(db, 0)
+  if each(true, false) {
+    clear(edit db)
+  } else {
+    lose_page(db, 1)
+    expect clear(edit db) fails events.Loss.broken_chain(_, _)
+  }
+
+  expect catalog.get(db, "a") fails events.Loss.broken_chain(_, _)
 }

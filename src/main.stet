@@ -33,7 +33,7 @@ type Command =
   | pages  // list each page's version and health, without repairing it
   | chain(page: PageNumber)  // list a page's last image and the changes since
   | scrub  // check every page and chain, and mend each from the other
-  | gaps  // list the ranges of keys where rows may have been lost
+  | gaps(GapsOptions)  // list the ranges of keys where rows may have been lost
   | compact  // shrink the log to one fresh image of each page
   // damage a page (flip, zero, tear, misdirect, stale) or its chain (record, image)
   | inject(fault: Fault, page: PageNumber, InjectOptions)
@@ -47,6 +47,10 @@ data ScanOptions {
   from: Text?,      // start at this key
   to: Text?,        // stop before this key
   unchecked: Bool,  // as a last resort, read just the pages, whose rows may be outdated
+}
+
+data GapsOptions {
+  clear: Bool,  // forget them all, once their rows have been reloaded
 }
 
 data InjectOptions {
@@ -95,7 +99,11 @@ fn run(folder: Path, command: Command) -> Outcome {
       output: listings.chain(open_with_page(folder, number), number).into_bytes(),
     }
     :scrub => scrub(folder)
-    :gaps => Outcome { output: gap_lines(gaps.read(store.open(folder))) }
+    :gaps(options) => {
+      var db = store.open(folder)
+      if options.clear { gaps.clear(edit db) }
+      Outcome { output: gap_lines(gaps.read(db)) }
+    }
     :compact => {
       var db = store.open(folder)
       db.compact()

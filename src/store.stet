@@ -157,7 +157,12 @@ pub fn Store.record_at(self, position: Size) -> Record? {
 }
 
 // Gives each page its new content, all or nothing. New pages have to follow on from the last one.
-pub fn Store.commit(edit self, contents: Map<PageNumber, Content>) {
+// Those that are `given_up` get a fresh image, and may be lost.
+pub fn Store.commit(
+  edit self,
+  contents: Map<PageNumber, Content>,
+  given_up: Set<PageNumber> = Set(),
+) {
   claim never uses files except [files.read, Store.read, Store.save, Store.compact]
 
   // It succeeds only if the save did, and `save` says what that takes.
@@ -166,11 +171,15 @@ pub fn Store.commit(edit self, contents: Map<PageNumber, Content>) {
   var records = List<Record>(), changed = List<Page>()
   for number in contents.keys().sorted() {
     var after = Page { number, version: 1, content: contents[number] }
-    before = @content_to_replace(number)
+    before = @content_to_replace(number, given_up.has(number))
     if @index.chains.get(number) is some(entry) {
-      if before == after.content { continue }
       after.version = entry.stamp.version + 1
-      records.push(@next_record(before, after))
+      if given_up.has(number) {
+        records.push(chain.image_record(after, entry.head))
+      } else {
+        if before == after.content { continue }
+        records.push(@next_record(before, after))
+      }
     } else {
       records.push(chain.image_record(after, none))
     }
@@ -183,10 +192,12 @@ pub fn Store.commit(edit self, contents: Map<PageNumber, Content>) {
   @compact_if_due(earlier_log_end)
 }
 
-// A page that's empty or new isn't rebuilt, so it can be used even if it's lost. But if it's ahead
-// of the index, it holds saved data that nothing else has.
-fn Store.content_to_replace(self, number: PageNumber) -> Content fails Loss {
-  if number < @page_count() and not @is_empty_page(number) { return @read(number).content }
+// A page that's empty, new or given up isn't rebuilt, so it can be used even if it's lost. But if
+// it's ahead of the index, it holds saved data that nothing else has.
+fn Store.content_to_replace(self, number: PageNumber, is_given_up: Bool) -> Content fails Loss {
+  if number < @page_count() and not @is_empty_page(number) and not is_given_up {
+    return @read(number).content
+  }
 
   bytes = @pages.read(number) catch _ { return [] }
   known_version = @index.chains.get(number)?.stamp.version else 0

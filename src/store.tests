@@ -515,3 +515,15 @@ test "a crash while writing a page whose chain is broken doesn't lose it" {
   expect read_text(open("db"), 0) == "newest"
   expect Operator.events is [:chain_broken(_), :index_caught_up(1), :repaired(_)]
 }
+
+test "a lost page can be given up, but not one that's ahead" {
+  var db = two_pages()
+  helpers.lose_page(db, 1)
+  db.commit(Map.of_pairs([(u32(1), copy "anew".bytes)]), given_up: Set.of([u32(1)]))
+  expect read_text(db, 1) == "anew" and db.chain_break(1) is none
+
+  db.pages.write(1, Page { number: 1, version: 3, content: ['x'] }.encode())
+  expect db.commit(Map.of_pairs([(u32(1), copy "again".bytes)]), given_up: Set.of([
+    u32(1),
+  ])) fails Loss.ahead_of_log(1, 3)
+}
