@@ -1,6 +1,9 @@
 import random
+import ./blobs
 import ./events { Event, Operator }
 import ./faults
+import ./node
+import ./page
 import ./store { Store }
 
 pub shared type Listener { pub events: List<Event> = [] }
@@ -36,4 +39,23 @@ pub fn lose_page(db: Store, number: u32) {
   for fault in [faults.Fault.record, :zero] {
     faults.inject(db, fault, number, edit rng, allows_loss: true)
   }
+}
+
+// Leaves the chosen pages as older versions of this program wrote them.
+pub fn unmark(edit db: Store, is_chosen: fn(u32) -> Bool) {
+  var contents = Map<u32, page.Content>()
+  for number in 0..db.page_count() {
+    if db.is_empty_page(number) or not is_chosen(number) { continue }
+    contents[number] = db.read(number).content
+    contents[number][3] &= 0x3f
+  }
+
+  db.commit(contents)
+}
+
+// Returns a long value for this key, whose row's last page holds just the `ending`.
+pub fn forged_value(key: [u8], ending: [u8]) -> List<u8> {
+  usual = List.filled(blobs.bytes_per_page, u8('x'))
+  overhead = node.encode(:leaf, [node.Entry { key, value: usual }]).size - usual.size
+  concat([usual[overhead % usual.size..], ending])
 }

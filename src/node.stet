@@ -23,6 +23,9 @@ pub fn encode(kind: Kind, entries: [Entry]) -> List<u8> {
   bytes
 }
 
+// Needs only the start of a node's bytes.
+pub fn kind_of(bytes: [u8]) -> Kind? { Kind.all.get(try bytes.first()) }
+
 pub fn decode(bytes: [u8]) -> Node? {
   var input = cursor.new(bytes), entries = List<Entry>()
   {
