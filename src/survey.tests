@@ -1,0 +1,63 @@
+import ./fragments { Fragment, Shape }
+import ./node { Entry }
+
+fn branch(children: [(Text, PageNumber)]) -> Shape {
+  :branch(children.map(((key, first)) => Entry {
+    key: copy key.bytes,
+    value: copy first.le_bytes()[..],
+  }))
+}
+
+// The root has two branches, each with three leaves. No leaf still has the key that it was split
+// at, and the branches' first keys are misleading, as both may be after deletes.
+fn tree() -> List<Shape> {
+  branches: List<Shape> = [
+    branch([("z", 1), ("d", 2)]),
+    branch([("z", 3), ("b", 4), ("c", 5)]),
+    branch([("d9", 6), ("e", 7), ("f", 8)]),
+  ]
+  branches + ["a5", "b5", "c5", "d5", "e5", "f5"].map(key => Shape.leaf(copy key.bytes))
+}
+
+fn after_losing(lost: [PageNumber]) -> Fragments {
+  var found = Fragments()
+  for at, shape in tree() {
+    first = u32(at)
+    found[first] = if lost.has(first) {
+      Fragment { pages: [first], shape: :broken(none), is_marked: false }
+    } else {
+      Fragment { pages: [first], shape, is_marked: true }
+    }
+  }
+
+  found
+}
+
+// Lists the pages of the leaves that are kept, and then the gaps.
+fn summary(found: Fragments) -> Text {
+  Plan { leaves, gaps, .. } = plan(found)
+  var text = leaves.map(leaf => "{leaf.first}").join("")
+  for gap in key_ranges.merged(gaps) {
+    text.add(" {gap.from.utf8_lossy()}..{(gap.to else []).utf8_lossy()}")
+  }
+
+  text
+}
+
+fn outcome(lost: [PageNumber]) -> Text { summary(after_losing(lost)) }
+
+test "a lost leaf leaves a gap of just its keys, and a lost branch none" {
+  expect outcome([4]) == "35678 b..c"
+  expect outcome([3, 5, 6, 8]) == "47 ..b c..e f.."
+  expect outcome([each(u32(0), 1, 2)]) == "345678"
+  expect outcome([1, 2]) == "345678"
+  expect outcome([1, 6]) == "34578 d..e"
+  expect outcome([0, 4]) == "35678 b..c"
+  expect outcome([0, 3, 8]) == "4567 ..b f.."
+}
+
+test "where a leaf's range is lost too, the gap takes all keys under the lost page above" {
+  expect outcome([1, 4]) == "35678 ..d"
+  expect outcome([0, 6]) == "34578 .."
+  expect outcome([1, 2, 4]) == "35678 .."
+}
