@@ -26,6 +26,10 @@ fn read_node(db: Store, first: PageNumber) -> Stored {
   Stored { pages: blob.pages, node: decoded }
 }
 
+pub fn child_entry(key: [u8], first: PageNumber) -> Entry {
+  Entry { key, value: copy first.le_bytes()[..] }
+}
+
 fn child_page(child: Entry) -> PageNumber { child.value.load_le32(0) }
 
 // Whether the tree could have this node, other than as an empty root.
@@ -109,24 +113,33 @@ pub fn apply(edit db: Store, take edits: List<Edit>) {
   edits.sort_with((a, b) => a.key < b.key)
   var draft = Draft(db)
   root = read_node(db, root_page)
-  empty_leaf = node.encode(:leaf, [])
 
   // A new store's root has to take its page before any child does.
   root_pages: List<PageNumber> = if root.pages.is_empty() {
-    [draft.write([], empty_leaf)]
+    [draft.write([], node.encode(:leaf, []))]
   } else {
     root.pages
   }
 
-  // The root stays where it is, so the tree grows by moving the root's entries down a level.
-  var top = edited(db, edit draft, root.node, edits)
+  top = edited(db, edit draft, root.node, edits)
+  write_root(edit draft, root_pages, top)
+  db.commit(draft.contents)
+}
+
+// Builds new branches over these leaves, in a draft that gives up the old ones.
+pub fn regrow(edit draft: Draft, take leaves: List<Entry>) {
+  if leaves is [only] and child_page(only) == root_page { return }
+  write_root(edit draft, [root_page], Node { kind: :branch, entries: leaves })
+}
+
+// The root stays where it is, so the tree grows by moving the root's entries down a level.
+fn write_root(edit draft: Draft, root_pages: [PageNumber], take top: Node) {
   while top.split(blobs.bytes_per_page).size > 1 {
     top = Node { kind: :branch, entries: place(edit draft, [], top) }
   }
 
-  root_bytes = if top.entries.is_empty() { empty_leaf } else { node.encode(top.kind, top.entries) }
-  _ = draft.write(root_pages, root_bytes)
-  db.commit(draft.contents)
+  if top.entries.is_empty() { top.kind = :leaf }
+  _ = draft.write(root_pages, node.encode(top.kind, top.entries))
 }
 
 // Returns the node after these edits, which may leave it empty or too large. Its changed
@@ -167,7 +180,7 @@ fn place(edit draft: Draft, old_pages: [PageNumber], changed: Node) -> List<Entr
   var children = List<Entry>()
   for at, group in changed.split(blobs.bytes_per_page) {
     first = draft.write(if at == 0 { old_pages } else { [] }, node.encode(changed.kind, group))
-    children.push(Entry { key: group[0].key, value: copy first.le_bytes()[..] })
+    children.push(child_entry(group[0].key, first))
   }
 
   children

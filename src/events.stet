@@ -33,6 +33,7 @@ pub type Event =
   | log_damaged
   | log_replaced
   | log_not_rewritten(reason: Text)
+  | gave_up(lost_pages: Int, doubtful_leaves: Int)
   | injected(fault: Text)
 
 pub Event is Shown {
@@ -57,6 +58,9 @@ pub Event is Shown {
       :log_replaced => "replaced the damaged log with a fresh image of each page"
       :log_not_rewritten(reason) =>
         "the log wasn't copied, so a power cut may break its newest chains: {reason}"
+      :gave_up(lost_pages, doubtful_leaves) =>
+        "gave up {lost_pages.with_noun("lost page", "lost pages")}, and left out "
+          + doubtful_leaves.with_noun("doubtful leaf", "doubtful leaves")
       :injected(fault) => "injected a fault: {fault}"
     }
   }

@@ -13,6 +13,7 @@ import ./listings
 import ./node { Edit }
 import ./page { PageNumber }
 import ./rows
+import ./salvage
 import ./store
 import ./unchecked
 
@@ -33,6 +34,7 @@ type Command =
   | pages  // list each page's version and health, without repairing it
   | chain(page: PageNumber)  // list a page's last image and the changes since
   | scrub  // check every page and chain, and mend each from the other
+  | salvage  // scrub, give up the pages that are lost for good, and list the gaps
   | gaps(GapsOptions)  // list the ranges of keys where rows may have been lost
   | compact  // shrink the log to one fresh image of each page
   // damage a page (flip, zero, tear, misdirect, stale) or its chain (record, image)
@@ -99,6 +101,7 @@ fn run(folder: Path, command: Command) -> Outcome {
       output: listings.chain(open_with_page(folder, number), number).into_bytes(),
     }
     :scrub => scrub(folder)
+    :salvage => salvage_store(folder)
     :gaps(options) => {
       var db = store.open(folder)
       if options.clear { gaps.clear(edit db) }
@@ -167,12 +170,24 @@ fn scan_unchecked(folder: Path, range: KeyRange) -> Outcome {
 
 fn scrub(folder: Path) -> Outcome {
   var db = store.open(folder)
-  store.Scrubbed { sound, repaired, reimaged, lost, unwritten } = db.scrub()
+  counts = db.scrub()
+  store.Scrubbed { sound, repaired, reimaged, lost, unwritten } = counts
   var summary = "pages: {sound} sound, {repaired} repaired, {reimaged} reimaged, {lost} lost"
   if unwritten > 0 { summary.add(", {unwritten} not written") }
+  Outcome { output: concat([summary, "\n"]), exit_code: scrub_exit_code(counts) }
+}
+
+fn scrub_exit_code(counts: store.Scrubbed) -> u8 {
+  if counts.lost > 0 { exit_data_lost } else if counts.unwritten > 0 { exit_failed } else { 0 }
+}
+
+fn salvage_store(folder: Path) -> Outcome {
+  var db = store.open(folder)
+  counts = salvage.run(edit db)
+  all = gaps.read(db)
   Outcome {
-    output: concat([summary, "\n"]),
-    exit_code: if lost > 0 { exit_data_lost } else if unwritten > 0 { exit_failed } else { 0 },
+    output: gap_lines(all),
+    exit_code: if all.is_empty() { scrub_exit_code(counts) } else { exit_data_lost },
   }
 }
 

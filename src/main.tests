@@ -286,3 +286,115 @@ test "two commands that meet a bad page at once act as if one ran after the othe
     check_concurrent(first.arguments, second.arguments, reads: ["db scan"])
   })
 }
+
+// M1, M31, M42 and M51 have a leaf each, in pages 1 to 4.
+fn with_four_leaves(scene: fn()) {
+  scenarios.run(main, autostart: false, () => {
+    expect run_command("db init") == CommandResult {}
+    expect run_command("db load", input: long_rows(["M1", "M31", "M42", "M51"])) == CommandResult {}
+    scene()
+  })
+}
+
+fn long_rows(keys: [Text]) -> Text { keys.map(key => "{key}\t{"x".repeat(2500)}\n").join("") }
+
+fn lose_page(number: Int) {
+  for fault in ["image {number}", "zero {number} --allow-loss"] {
+    expect answer("inject {fault}") == (0, "")
+  }
+}
+
+fn answer(command: Str) -> (Int, Text) {
+  outcome = run_command("db {command}")
+  (outcome.exit_code, outcome.stdout)
+}
+
+test "after a salvage, a lost leaf's keys can be written, and are known to be lost" with scenarios {
+  with_four_leaves(() => {
+    lose_page(2)
+    expect answer("salvage") == (3, "M31\tM42\n")
+    expect run_command("db put M33 spiral") == CommandResult {}
+    expect run_command("db get M31")
+      == refused(3, "the key may have been lost, as it's in the gap from 'M31' to before 'M42'")
+
+    for name in ["index", "log"] { write_file("db/{name}", "damaged\n") }
+    expect answer("scan --unchecked --from M2 --to M42") == (3, "M33\tspiral\n")
+  })
+}
+
+test "a gap changes the answers for just its keys, until it's cleared" with scenarios {
+  with_four_leaves(() => {
+    lose_page(2)
+    expect answer("salvage").0 == 3
+    expect answer("put M31 spiral") == (0, "") and answer("get M31") == (0, "spiral\n")
+    expect run_command("db scan --from M2 --to M32") == CommandResult {
+      ..refused(3, "rows may have been lost in the gap from 'M31' to before 'M42'"),
+      stdout: "M31\tspiral\n",
+    }
+
+    for command in ["delete M31", "delete M42", "compact"] { expect answer(command) == (0, "") }
+    expect answer("get M31").0 == 3 and answer("get M42").0 == 1 and answer("get M3").0 == 1
+    for range in ["--to M31", "--from M42", "--from M33 --to M33", "--from M34 --to M33"] {
+      expect answer("scan {range}").0 == 0
+    }
+
+    expect run_command("db gaps") == CommandResult { stdout: "M31\tM42\n" }
+    for command in ["gaps --clear", "gaps", "salvage"] {
+      expect run_command("db {command}") == CommandResult {}
+    }
+
+    expect answer("get M31").0 == 1 and answer("scan") == (0, long_rows(["M1", "M51"]))
+  })
+}
+
+test "a lost root costs no row, and new gaps join old ones" with scenarios {
+  with_four_leaves(() => {
+    lose_page(0)
+    expect answer("salvage") == (0, "")
+    expect answer("scan") == (0, long_rows(["M1", "M31", "M42", "M51"]))
+
+    for number in [1, 4] { lose_page(number) }
+    expect answer("salvage") == (3, "\tM31\nM51\t\n")
+    lose_page(0)
+    expect answer("salvage") == (3, "\tM31\nM51\t\n")
+    lose_page(2)
+    expect answer("salvage") == (3, "\tM42\nM51\t\n")
+    expect answer("scan") == (3, long_rows(["M42"]))
+  })
+}
+
+test "if the gaps' record is lost, every key is in a gap, and salvage records it" with scenarios {
+  record_page = each(2, 5)
+  with_four_leaves(() => {
+    lose_page(2)
+    expect answer("salvage").0 == 3
+    lose_page(record_page)
+    for _ in 0..2 {
+      expect answer("gaps") == (0, "\t\n") and answer("get Z").0 == 3
+      expect answer("scan --from M5") == (3, long_rows(["M51"]))
+      expect answer("salvage") == (3, "\t\n") and answer("scrub").0 == 0
+    }
+  })
+}
+
+test "salvage gives up nothing if a page is ahead, or the store won't open" with scenarios {
+  ahead = each(some(u32(1)), some(u32(5)), none)
+  with_four_leaves(() => {
+    lose_page(2)
+    message = if ahead is some(number) {
+      var pages = file("pages")
+      at = Int(number) * page.size
+      pages.grow_to(at + page.size, 0)
+      pages[at..at + page.size].copy_from(page.Page { number, version: 2, content: [] }.encode())
+      write_file("db/pages", pages)
+      "page {number} is at version 2, of which the index and the log know nothing"
+    } else {
+      write_file("db/index", "damaged")
+      "{store.Refusal.index_and_log_lost.message}"
+    }
+
+    files = all_files()
+    expect run_command("db salvage") == refused(3, message)
+    expect all_files() == files
+  })
+}

@@ -117,14 +117,19 @@ fn Store.catch_up(edit self) -> (Int, Set<PageNumber>) {
   (commits, touched)
 }
 
-// Whether some page on disk shows a commit that the index doesn't have.
-fn Store.has_page_ahead(self) -> Bool {
+fn Store.has_page_ahead(self) -> Bool { @first_page_ahead() is not none }
+
+// Looks for a page on disk that shows a commit which the index doesn't have.
+pub fn Store.first_page_ahead(self) -> Loss? {
   for number in 0..@pages.count() {
     bytes = @pages.read(number) catch io.Error { reason: :other, .. } { continue }
     found = page.decode(bytes) else continue
-    entry = @index.chains.get(found.number) else return true
-    if found.version > entry.stamp.version { return true }
+    if @index.chains.get(found.number) is some(entry) and found.version <= entry.stamp.version {
+      continue
+    }
+
+    return :ahead_of_log(found.number, found.version)
   }
 
-  false
+  none
 }

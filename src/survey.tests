@@ -1,11 +1,7 @@
 import ./fragments { Fragment, Shape }
-import ./node { Entry }
 
 fn branch(children: [(Text, PageNumber)]) -> Shape {
-  :branch(children.map(((key, first)) => Entry {
-    key: copy key.bytes,
-    value: copy first.le_bytes()[..],
-  }))
+  :branch(children.map(((key, first)) => catalog.child_entry(key, first)))
 }
 
 // The root has two branches, each with three leaves. No leaf still has the key that it was split

@@ -15,8 +15,7 @@ fn leaf(entries: [Entry]) -> page.Content {
 }
 
 fn branch(children: [(Text, PageNumber)]) -> page.Content {
-  entries =
-    children.map(((key, first)) => Entry { key: copy key.bytes, value: copy first.le_bytes()[..] })
+  entries = children.map(((key, first)) => catalog.child_entry(key, first))
   Piece { mark: :first, next: none, bytes: node.encode(:branch, entries) }.encode()
 }
 

@@ -115,6 +115,11 @@ pub fn Store.chain_break(self, number: PageNumber) -> Break? {
   none
 }
 
+// Whether the page is neither sound nor can be rebuilt.
+pub fn Store.is_lost(self, number: PageNumber) -> Bool {
+  @check(number) is :damaged(_) and @chain_break(number) is not none
+}
+
 fn Store.is_log_whole(self) -> Bool {
   {
     end = @log.each_commit(@index.header.generation, 0, _ => {})

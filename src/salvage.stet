@@ -1,0 +1,39 @@
+// Gives up a store's lost pages, keeps every row that it can, and records where rows may be gone.
+import ./blobs { Draft }
+import ./catalog
+import ./events { Operator }
+import ./fragments
+import ./gaps
+import ./page { PageNumber }
+import ./store { Scrubbed, Store }
+import ./survey
+
+// Returns the counts of the scrub that it ends with.
+pub fn run(edit db: Store) -> Scrubbed {
+  if db.first_page_ahead() is some(loss) { fail loss }
+
+  // A page has to be found lost both before and after the scrub, in case the disk only faltered.
+  var lost = Set<PageNumber>()
+  for number in 0..db.page_count() {
+    if db.is_lost(number) { lost.add(number) }
+  }
+
+  counts = db.scrub()
+  if counts.lost == 0 { return counts }
+  lost.retain(number => db.is_lost(number))
+  if not lost.is_empty() { give_up(edit db, lost) }
+
+  // This replaces the damaged log, which couldn't stand in for a lost index.
+  db.scrub()
+}
+
+// The new tree and its gaps are saved in one commit, so that no crash leaves one without the other.
+fn give_up(edit db: Store, lost: Set<PageNumber>) {
+  found = fragments.gather(db, lost)
+  plan = survey.plan(found)
+  var draft = Draft.keeping(db, Set.of(plan.leaves.flat_map(leaf => found[leaf.first].pages)))
+  catalog.regrow(edit draft, plan.leaves.map(leaf => catalog.child_entry(leaf.from, leaf.first)))
+  gaps.write(edit draft, gaps.read(db) + plan.gaps)
+  db.commit(draft.contents, draft.given_up)
+  Operator.tell(:gave_up(lost.size, plan.doubtful_leaves))
+}
