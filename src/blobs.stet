@@ -41,6 +41,12 @@ pub fn find_anchor(source: Store) -> PageNumber? {
   source.index.chains.first_where(entry => entry.stamp.content_size == link_size)?.stamp.number
 }
 
+// Goes by the index alone. Only an anchor or a full page can have a next one.
+pub fn may_have_next(source: Store, number: PageNumber) -> Bool {
+  size = source.index.chains[number].stamp.content_size
+  size == link_size or size == page.capacity
+}
+
 pub data Blob { pages: List<PageNumber> = [], bytes: List<u8> = [] }
 
 pub fn read(source: Store, first: PageNumber) -> Blob {

@@ -30,7 +30,7 @@ pub fn child_entry(key: [u8], first: PageNumber) -> Entry {
   Entry { key, value: copy first.le_bytes()[..] }
 }
 
-fn child_page(child: Entry) -> PageNumber { child.value.load_le32(0) }
+pub fn child_page(child: Entry) -> PageNumber { child.value.load_le32(0) }
 
 // Whether the tree could have this node, other than as an empty root.
 pub fn is_well_formed(candidate: Node) -> Bool {
@@ -41,6 +41,12 @@ pub fn is_well_formed(candidate: Node) -> Bool {
 
   not entries.is_empty()
     and (kind is :leaf or entries.all(child => child.value.size == page_number_size))
+}
+
+// Whether these could be the last bytes of a branch, which ends with a page number after its size.
+pub fn may_end_branch(bytes: [u8], page_count: u32) -> Bool {
+  at = bytes.size - page_number_size
+  at <= 0 or (bytes[at - 1] == page_number_size and bytes.load_le32(at) < page_count)
 }
 
 // Returns each child's first page and the keys that are looked for in it, given those of its

@@ -1,10 +1,15 @@
 // Tells true nodes from remnants that look like them, among the fragments that the root doesn't
 // lead to.
-import ./fragments { Fragments }
+//
+// A mark settles that. Without one, a fragment is trusted only if it can't be a remnant whatever
+// the rows held. Each remnant needs a lost page of its own before it, and most lost pages are too
+// short to have had a next one.
+import ./catalog
+import ./fragments { Fragments, Shape }
 import ./page { PageNumber }
 import ./subtrees { Subtree }
 
-// `nodes` are those that may be nodes, and `trusted` those that surely are.
+// `nodes` are those that may be nodes, and `trusted` those that surely are whole ones.
 pub data Loose { nodes: Set<PageNumber>, trusted: List<PageNumber> }
 
 pub fn judge(found: Fragments, trunk: Subtree) -> Loose {
@@ -13,11 +18,52 @@ pub fn judge(found: Fragments, trunk: Subtree) -> Loose {
     if not trunk.nodes.has(first) and fits_below(trunk, fragment.shape) { nodes.add(first) }
   }
 
-  Loose { trusted: nodes.keys().filter(first => found[first].is_marked), nodes }
+  // At most this many of the nodes are really remnants.
+  known_remnants = found.count((first, fragment) => {
+    not trunk.nodes.has(first) and not nodes.has(first) and fragment.shape is not :gap_record
+  })
+
+  impostors = found.count((_, fragment) => fragment.may_have_remnant) - known_remnants
+
+  // With just one, a branch's child is true either because the branch is, or because it isn't.
+  vouched = if impostors == 1 { children_among(found, nodes) } else { Set<PageNumber>() }
+  is_leaf_cut = may_have_cut_leaf(found, trunk, has_true_node: nodes.size > impostors)
+
+  trusted = nodes.keys().filter(first => {
+    fragment = found[first]
+    may_be_remnant =
+      impostors > 0 and not vouched.has(first) and (is_leaf_cut or fragment.may_end_branch)
+    fragment.shape is not :broken(_) and (fragment.is_marked or not may_be_remnant)
+  })
+
+  Loose { nodes, trusted }
+}
+
+// Returns the pages that any of these nodes points to, apart from its own.
+fn children_among(found: Fragments, nodes: Set<PageNumber>) -> Set<PageNumber> {
+  var named = Set<PageNumber>()
+  for first in nodes {
+    :branch(children) = found[first].shape else continue
+    named.extend(children.map(catalog.child_page).filter(child => child != first))
+  }
+
+  named
+}
+
+// Whether any remnant could be a leaf's, which may hold any bytes at all.
+fn may_have_cut_leaf(found: Fragments, trunk: Subtree, has_true_node: Bool) -> Bool {
+  // If only one hole could be above a true node, it's a branch too.
+  var branches = trunk.holes.filter(hole => hole.kind != :leaf)
+  if not (has_true_node and branches.size == 1) { branches.retain(hole => hole.kind == :branch) }
+
+  known = Set.of(branches.map(hole => hole.first))
+  found.any((first, fragment) => {
+    fragment.may_have_remnant and fragment.shape is not :gap_record and not known.has(first)
+  })
 }
 
 // Whether this could be a node from below one of the trunk's holes.
-fn fits_below(trunk: Subtree, shape: fragments.Shape) -> Bool {
+fn fits_below(trunk: Subtree, shape: Shape) -> Bool {
   key = match shape {
     :leaf(least_key) => least_key
     :branch(children) => children.get(1)?.key else return true

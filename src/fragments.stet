@@ -16,7 +16,13 @@ pub type Shape =
   | remnant        // what comes after a lost page in a blob
   | gap_record
 
-pub data Fragment { pages: List<PageNumber>, shape: Shape, is_marked: Bool }
+pub data Fragment {
+  pages: List<PageNumber>,
+  shape: Shape,
+  is_marked: Bool,
+  may_have_remnant: Bool = false,  // It ends with a lost page that may have linked to another.
+  may_end_branch: Bool = false,    // Its bytes could be the end of a branch's.
+}
 
 // By their first pages.
 pub type Fragments = Map<PageNumber, Fragment>
@@ -60,7 +66,13 @@ fn read(db: Store, lost: Set<PageNumber>, first: PageNumber) -> Fragment {
     whole_shape(bytes, first)
   }
 
-  Fragment { pages, shape, is_marked: mark is not :unmarked }
+  Fragment {
+    pages,
+    shape,
+    is_marked: mark is not :unmarked,
+    may_have_remnant: lost.has(number) and blobs.may_have_next(db, number),
+    may_end_branch: catalog.may_end_branch(bytes, db.page_count()),
+  }
 }
 
 fn broken_shape(start: [u8]) -> Shape {

@@ -57,3 +57,42 @@ test "where a leaf's range is lost too, the gap takes all keys under the lost pa
   expect outcome([0, 6]) == "34578 .."
   expect outcome([1, 2, 4]) == "35678 .."
 }
+
+// The `full` pages are lost too, and may have had a next one.
+fn unmarked(lost: [PageNumber], full: [PageNumber], remnant: Shape? = none) -> Fragments {
+  var found = after_losing(lost + full)
+  if remnant is some(shape) { found[9] = Fragment { pages: [9], shape, is_marked: false } }
+  for first in found.keys() {
+    edit fragment = found[first]
+    fragment.is_marked = false
+    fragment.may_have_remnant = full.has(first)
+    fragment.may_end_branch = fragment.shape is :branch(_)
+  }
+
+  found
+}
+
+test "unmarked leaves are kept if none of them can be a remnant" {
+  expect summary(unmarked([1, 7], full: [])) == "34568 e..f"
+  expect summary(unmarked([], full: [each(u32(0), 1)])) == "345678"
+
+  // The one remnant is plain to see, or has keys that weren't below the lost branch.
+  remnant = each(Shape.remnant, :leaf(['d']), :leaf(['e']))
+  expect summary(unmarked([1], full: [7], remnant)) == "34568 e..f"
+}
+
+test "unmarked leaves that may be a remnant are left out" {
+  found = unmarked([1], full: [7], remnant: each(some(Shape.leaf(['c', '7'])), none))
+  expect summary(found) == "68 ..d e..f"
+}
+
+test "with just one remnant, a leaf that a branch points to is true, but not that branch" {
+  remnant = each(Shape.leaf(['g']), branch([("", 3), ("g", 9)]), branch([("", 8), ("g", 7)]))
+  expect summary(unmarked([0], full: [7], remnant)) == "34568 .."
+}
+
+test "a marked branch vouches for the unmarked leaves below it" {
+  var found = unmarked([0], full: [4, 7])
+  for first in [u32(1), 2] { found[first].is_marked = true }
+  expect summary(found) == "3568 b..c e..f"
+}
