@@ -29,8 +29,15 @@ pub fn plan(found: Fragments) -> Plan {
   leaves.sort_by(leaf => leaf.from[..])
   unplaced = loose.difference(placed).map(first => found[first].shape)
 
-  // A lost leaf that no branch points to may have been below any hole.
-  may_hide_leaf = unplaced.any(shape => shape is :broken(kind) and kind != :branch)
+  // A lost node that no branch points to may have been a leaf below any hole, unless all such nodes
+  // are needed as branches.
+  var needed = 0
+  for at, hole in trunk.holes {
+    needed += missing_branches(orphans[at], trunk.height - hole.depth)
+  }
+
+  may_hide_leaf =
+    unplaced.size > needed and unplaced.any(shape => shape is :broken(kind) and kind != :branch)
 
   var gaps = List<KeyRange>()
   for at, hole in trunk.holes {
@@ -74,6 +81,23 @@ fn orphans_by_hole(found: Fragments, trunk: Subtree, trusted: [PageNumber]) -> L
   }
 
   groups
+}
+
+// Returns the fewest branches that there can have been between a hole and these orphans below it,
+// given that all leaves are at the same depth.
+fn missing_branches(orphans: [Subtree], least_height: Int) -> Int {
+  // An orphan with no leaf may be taller than it looks, and may have had others below it.
+  if orphans.any(orphan => orphan.leaves.is_empty()) { return 0 }
+  tallest = orphans.map(orphan => orphan.height).max() else return 0
+
+  // Neighbors can share their branches, so it takes more only where the orphans get shorter.
+  var count = 0, previous = max(least_height - 1, tallest)
+  for orphan in orphans.sorted_by(each => each.leaves[0].from[..]) {
+    count += max(previous - orphan.height, 0)
+    previous = orphan.height
+  }
+
+  count
 }
 
 // Returns a gap for each of the orphan's lost leaves. `above` is the range of the trunk's hole.

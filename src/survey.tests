@@ -47,6 +47,7 @@ test "a lost leaf leaves a gap of just its keys, and a lost branch none" {
   expect outcome([3, 5, 6, 8]) == "47 ..b c..e f.."
   expect outcome([each(u32(0), 1, 2)]) == "345678"
   expect outcome([1, 2]) == "345678"
+  expect outcome([0, each(u32(1), 2)]) == "345678"
   expect outcome([1, 6]) == "34578 d..e"
   expect outcome([0, 4]) == "35678 b..c"
   expect outcome([0, 3, 8]) == "4567 ..b f.."
@@ -56,6 +57,10 @@ test "where a leaf's range is lost too, the gap takes all keys under the lost pa
   expect outcome([1, 4]) == "35678 ..d"
   expect outcome([0, 6]) == "34578 .."
   expect outcome([1, 2, 4]) == "35678 .."
+  expect outcome([0, 1, 4]) == "35678 .."
+
+  // These look just like a lost root with two lost leaves.
+  expect outcome([0, 1, 2]) == "345678 .."
 }
 
 // The `full` pages are lost too, and may have had a next one.
