@@ -86,13 +86,13 @@ fn orphans_by_hole(found: Fragments, trunk: Subtree, trusted: [PageNumber]) -> L
 // Returns the fewest branches that there can have been between a hole and these orphans below it,
 // given that all leaves are at the same depth.
 fn missing_branches(orphans: [Subtree], least_height: Int) -> Int {
-  // An orphan with no leaf may be taller than it looks, and may have had others below it.
-  if orphans.any(orphan => orphan.leaves.is_empty()) { return 0 }
+  // An orphan with a lost branch may be taller than it looks, and may have had others below it.
+  if orphans.any(orphan => orphan.holes.any(hole => hole.kind != :leaf)) { return 0 }
   tallest = orphans.map(orphan => orphan.height).max() else return 0
 
   // Neighbors can share their branches, so it takes more only where the orphans get shorter.
   var count = 0, previous = max(least_height - 1, tallest)
-  for orphan in orphans.sorted_by(each => each.leaves[0].from[..]) {
+  for orphan in orphans.sorted_by(each => each.any_key() else panic("an orphan has a key")) {
     count += max(previous - orphan.height, 0)
     previous = orphan.height
   }

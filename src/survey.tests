@@ -15,9 +15,9 @@ fn tree() -> List<Shape> {
   branches + ["a5", "b5", "c5", "d5", "e5", "f5"].map(key => Shape.leaf(copy key.bytes))
 }
 
-fn after_losing(lost: [PageNumber]) -> Fragments {
+fn after_losing(lost: [PageNumber], shapes: [Shape]) -> Fragments {
   var found = Fragments()
-  for at, shape in tree() {
+  for at, shape in shapes {
     first = u32(at)
     found[first] = if lost.has(first) {
       Fragment { pages: [first], shape: :broken(none), is_marked: false }
@@ -40,7 +40,7 @@ fn summary(found: Fragments) -> Text {
   text
 }
 
-fn outcome(lost: [PageNumber]) -> Text { summary(after_losing(lost)) }
+fn outcome(lost: [PageNumber]) -> Text { summary(after_losing(lost, tree())) }
 
 test "a lost leaf leaves a gap of just its keys, and a lost branch none" {
   expect outcome([4]) == "35678 b..c"
@@ -63,9 +63,20 @@ test "where a leaf's range is lost too, the gap takes all keys under the lost pa
   expect outcome([0, 1, 2]) == "345678 .."
 }
 
+test "an orphan below another orphan's lost branch doesn't account for a lost leaf" {
+  branches: List<Shape> = [
+    branch([("", 1)]),
+    branch([("", 2), ("c", 3)]),
+    branch([("", 4), ("b", 5)]),
+    branch([("", 6)]),
+  ]
+  leaves = ["a", "b", "c"].map(key => Shape.leaf(copy key.bytes))
+  expect summary(after_losing([0, 2, 5], branches + leaves)) == "46 .."
+}
+
 // The `full` pages are lost too, and may have had a next one.
 fn unmarked(lost: [PageNumber], full: [PageNumber], remnant: Shape? = none) -> Fragments {
-  var found = after_losing(lost + full)
+  var found = after_losing(lost + full, tree())
   if remnant is some(shape) { found[9] = Fragment { pages: [9], shape, is_marked: false } }
   for first in found.keys() {
     edit fragment = found[first]

@@ -1,0 +1,154 @@
+import io
+import random { Rng }
+import system { FakeDisk }
+import ./helpers { Listener, forged_value, lose_page, new_store, unmark }
+import ./key_ranges { KeyRange }
+import ./node { Edit, Entry }
+
+with Operator = Listener {}, Fs, Disk, FileInfo, FileControl = FakeDisk.new()
+
+type Key = List<u8>
+
+// Long keys make a deep tree from few rows. With the longest, each branch takes several pages.
+fn drawn_keys(edit rng: Rng) -> List<Key> {
+  padding = ".".repeat([0, 900, 1300, 5000][rng.below(4)])
+  List.filled_by(24, id => concat([id.zero_pad(2), padding]))
+}
+
+// Some values end with a page that would pass for a leaf, or for a branch over true pages.
+fn drawn_value(key: Key, keys: [Key], edit rng: Rng) -> List<u8> {
+  other = copy keys[rng.below(keys.size)].first_items(1400)
+  match rng.below(8) {
+    0 => forged_value(key, node.encode(:leaf, [Entry { key: other, value: ['!'] }]))
+    1 => {
+      children =
+        List.filled_by(1 + rng.below(2), _ => catalog.child_entry(other, u32(rng.below(30))))
+      forged_value(key, node.encode(:branch, children))
+    }
+    2 => forged_value(key, [])
+    else => List.filled([10, 2100, 2100, 9000][rng.below(4)], u8(rng.below(4)))
+  }
+}
+
+fn make_edits(edit db: Store, keys: [Key], edit rng: Rng) {
+  for delete_chance in [0.0, [0.2, 0.9][rng.below(2)], 0.2] {
+    var edits = List<Edit>()
+    for _ in 0..=rng.below(24) {
+      key = keys[rng.below(keys.size)]
+      value = if rng.chance(delete_chance) { none } else { some(drawn_value(key, keys, edit rng)) }
+      edits.push(Edit { key, value })
+    }
+
+    catalog.apply(edit db, edits)
+  }
+}
+
+// What's true of one key before any page is lost. `path` has the pages of each node that a lookup
+// reads, from the root to the leaf.
+data Truth { key: Key, value: List<u8>?, path: List<List<PageNumber>>, is_in_gap: Bool }
+
+fn truth_of(db: Store, key: Key) -> Truth {
+  var path = List<List<PageNumber>>(), first = catalog.root_page
+  loop {
+    blob = blobs.read(db, first)
+    path.push(blob.pages)
+    found = node.decode(blob.bytes) else panic("the tree is whole")
+    if found.kind is :leaf {
+      value = found.entries.first_where(entry => entry.key == key)?.value
+      return Truth { key, value, path, is_in_gap: gaps.read(db).any(gap => gap.has(key)) }
+    }
+
+    at = found.entries.find_last_where(child => child.key <= key) else 0
+    first = found.entries[at].value.load_le32(0)
+  }
+}
+
+fn all_rows(db: Store) -> List<Entry> {
+  var found = List<Entry>()
+  expect catalog.scan(db, KeyRange {}, entry => found.push(entry)) == []
+  found
+}
+
+fn lose_some(db: Store, truths: [Truth], edit rng: Rng) -> Set<PageNumber> {
+  var lost = Set<PageNumber>()
+  for _ in 0..[1, 2, 3, 8][rng.below(4)] {
+    path = truths[rng.below(truths.size)].path
+    lost.add(
+      if rng.chance(0.6) { path[rng.below(path.size)][0] } else { u32(rng.below(db.page_count())) }
+    )
+  }
+
+  for number in lost { lose_page(db, number) }
+  lost
+}
+
+fn expect_healthy(edit db: Store) {
+  expect db.scrub() == Scrubbed { sound: db.page_count() }
+  var used = catalog.pages_in_use(db)
+  used.extend(record_pages(db))
+  for number in 0..db.page_count() { expect used.has(number) != db.is_empty_page(number) }
+}
+
+fn record_pages(db: Store) -> List<PageNumber> {
+  blobs.read(db, blobs.find_anchor(db) else return []).pages
+}
+
+// Loses some pages, salvages the store, and holds what's left against the truth about each key.
+fn check_a_salvage(edit db: Store, keys: [Key], is_all_marked: Bool, edit rng: Rng) {
+  truths = keys.map(key => truth_of(db, key))
+  record = record_pages(db)
+  lost = lose_some(db, truths, edit rng)
+  _ = run(edit db)
+
+  is_record_lost = record.any(number => lost.has(number))
+  is_plain = is_all_marked
+    and truths.all(truth => truth.path.sum(pages => pages.count(number => lost.has(number))) <= 1)
+  afterwards = keys.map(key => truth_of(db, key))
+  for at, before in truths {
+    after = afterwards[at]
+    broken = before.path.map(pages => pages.any(number => lost.has(number)))
+    (is_leaf_lost, was_readable) = (broken.last() == true, not broken.has(true))
+    had_gap = before.is_in_gap or is_record_lost
+
+    if is_leaf_lost {
+      expect after.value is none and after.is_in_gap
+    } else if was_readable or is_all_marked {
+      expect after.value == before.value
+    } else {
+      expect after.value == before.value or (after.value is none and after.is_in_gap)
+    }
+
+    if had_gap { expect after.is_in_gap }
+    if was_readable or is_plain or lost.size == 1 {
+      expect after.is_in_gap == (had_gap or is_leaf_lost)
+    }
+
+    expect after.path.size == afterwards[0].path.size
+  }
+
+  expect all_rows(db)
+    == afterwards.filter_map(after => Entry { key: after.key, value: try after.value })
+}
+
+test "salvage keeps the rows that it can, invents none, and has a gap for the rest" (seed: u32) {
+  set_time_limit(120s)
+  var db = new_store(), rng = random.new(seed)
+  keys = drawn_keys(edit rng)
+  unmarked_share = [0.0, 0.5, 1.0][rng.below(3)]
+  for _ in 0..2 {
+    make_edits(edit db, keys, edit rng)
+    unmark(edit db, _ => rng.chance(unmarked_share))
+    check_a_salvage(edit db, keys, is_all_marked: unmarked_share == 0.0, edit rng)
+    expect_healthy(edit db)
+
+    files = copy Fs.files
+    _ = run(edit db)
+    expect Fs.files == files
+    if rng.chance(0.5) { gaps.clear(edit db) }
+
+    // The log has to be whole again.
+    _ = take db
+    io.remove("db/index")
+    db = store.open("db")
+  }
+}
