@@ -14,12 +14,14 @@ Record is Bytes { is_saved = true }
 
 // Returns the gaps in key order. If their record is lost, every key is in one.
 pub fn read(db: Store) -> List<KeyRange> {
-  anchor = blobs.find_anchor(db) else return []
-  blob = blobs.read(db, anchor) catch loss {
+  read_record(db) catch loss {
     Operator.tell(:lost(loss))
-    return [KeyRange {}]
+    [KeyRange {}]
   }
+}
 
+pub fn read_record(db: Store) -> List<KeyRange> {
+  blob = blobs.read(db, blobs.find_anchor(db) else return [])
   record = bytes.try_decode<Record>(blob.bytes) else panic("an anchored blob holds the gaps")
   record.gaps
 }

@@ -398,3 +398,34 @@ test "salvage gives up nothing if a page is ahead, or the store won't open" with
     expect all_files() == files
   })
 }
+
+// `gaps` is read first, so that the recovery's reports don't count as part of a scan's refusal.
+test "whatever fails, a salvage happens whole or not at all" with scenarios {
+  with_four_leaves(() => {
+    lose_page(0)
+    check_all_or_nothing("db salvage", reads: ["db gaps", "db scan"], ignored_files: [
+      "db/log", "db/index",
+    ])
+  })
+}
+
+// A page whose write failed is rebuilt when it's next read, and only compacting reads a freed one.
+test "whatever fails, the gaps are all cleared or all kept" with scenarios {
+  with_four_leaves(() => {
+    for number in [1, 3] { lose_page(number) }
+    expect answer("salvage").0 == 3
+    check_all_or_nothing(
+      "db gaps --clear",
+      reads: ["db gaps", "db scan", "db compact"],
+      ignored_files: ["db/log", "db/index"],
+    )
+  })
+}
+
+test "a salvage and another command act as if one ran after the other" with scenarios {
+  other = each("salvage", "put M33 spiral", "get M31", "gaps --clear", "scan --unchecked")
+  with_four_leaves(() => {
+    for number in [0, 2] { lose_page(number) }
+    check_concurrent("db salvage", "db {other}", reads: ["db scan", "db gaps"])
+  })
+}

@@ -4,6 +4,7 @@ import ./catalog
 import ./events { Operator }
 import ./fragments
 import ./gaps
+import ./key_ranges { KeyRange }
 import ./page { PageNumber }
 import ./store { Scrubbed, Store }
 import ./survey
@@ -31,9 +32,15 @@ pub fn run(edit db: Store) -> Scrubbed {
 fn give_up(edit db: Store, lost: Set<PageNumber>) {
   found = fragments.gather(db, lost)
   plan = survey.plan(found)
+  is_record_lost = found.any((_, fragment) => {
+    fragment.shape is :gap_record and fragment.pages.any(number => lost.has(number))
+  })
+
+  old_gaps: List<KeyRange> = if is_record_lost { [KeyRange {}] } else { gaps.read_record(db) }
+
   var draft = Draft.keeping(db, Set.of(plan.leaves.flat_map(leaf => found[leaf.first].pages)))
   catalog.regrow(edit draft, plan.leaves.map(leaf => catalog.child_entry(leaf.from, leaf.first)))
-  gaps.write(edit draft, gaps.read(db) + plan.gaps)
+  gaps.write(edit draft, old_gaps + plan.gaps)
   db.commit(draft.contents, draft.given_up)
   Operator.tell(:gave_up(lost.size, plan.doubtful_leaves))
 }

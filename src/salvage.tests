@@ -2,7 +2,6 @@ import io
 import random { Rng }
 import system { FakeDisk }
 import ./helpers { Listener, forged_value, lose_page, new_store, unmark }
-import ./key_ranges { KeyRange }
 import ./node { Edit, Entry }
 
 with Operator = Listener {}, Fs, Disk, FileInfo, FileControl = FakeDisk.new()
@@ -151,4 +150,99 @@ test "salvage keeps the rows that it can, invents none, and has a gap for the re
     io.remove("db/index")
     db = store.open("db")
   }
+}
+
+// Leaves the files of a store that has lost pages, and may have lost the end of its log too.
+fn damaged_store(edit rng: Rng) -> List<Truth> {
+  var db = new_store()
+  keys = copy drawn_keys(edit rng)[..5]
+  make_edits(edit db, keys, edit rng)
+  if rng.chance(0.5) { unmark(edit db, _ => true) }
+  if rng.chance(0.5) {
+    var draft = Draft(db)
+    gaps.write(edit draft, [KeyRange { from: ['x'] }])
+    db.commit(draft.contents)
+  }
+
+  truths = keys.map(key => truth_of(db, key))
+  _ = lose_some(db, truths, edit rng)
+  _ = take db
+
+  Fs.files["db/pages"][rng.below(Fs.files["db/pages"].size)] ^= 1
+  if rng.chance(0.3) {
+    Fs.files["db/log"].truncate(rng.below(Fs.files["db/log"].size))
+  }
+
+  truths
+}
+
+fn try_to_salvage() {
+  _ = {
+    var db = store.open("db")
+    _ = run(edit db)
+  } catch _ {}  // With the disk failing, it may fail in any way.
+}
+
+fn salvaged() -> (List<Entry>, List<KeyRange>) {
+  var db = store.open("db")
+  _ = run(edit db)
+  expect_healthy(edit db)
+  (all_rows(db), gaps.read(db))
+}
+
+// Returns how many keys have an answer. Any other has to be refused, or be in a gap.
+fn count_right_answers(truths: [Truth]) -> Int {
+  db = store.open("db")
+  truths.count(truth => {
+    found = catalog.get(db, truth.key) catch _ { return false }
+    if found is none and gaps.read(db).any(gap => gap.has(truth.key)) { return false }
+    expect found == truth.value
+    true
+  })
+}
+
+// `interrupted` runs a salvage with a fault at this step, and returns whether it got that far.
+fn check_each_interruption(edit rng: Rng, interrupted: fn(Int) -> Bool) {
+  truths = damaged_store(edit rng)
+  damaged = copy Fs.files
+  readable = count_right_answers(truths)
+  uninterrupted = salvaged()
+  var step = 0, was_stopped = true
+  while was_stopped {
+    Fs.files = damaged
+    was_stopped = interrupted(step)
+    expect count_right_answers(truths) >= readable
+    expect salvaged() == uninterrupted
+    step += 1
+  }
+}
+
+test "wherever the power fails, no answer is wrong, and a second salvage finishes" (seed: u32) {
+  set_time_limit(120s)
+  var rng = random.new(seed), crashes = random.new(seed)
+  Fs.garbles_torn_writes = true
+  check_each_interruption(edit rng, step => {
+    Disk.power_loss_after = step
+    changes_before = Fs.changes_tried
+    try_to_salvage()
+    was_stopped = Fs.changes_tried - changes_before >= step
+    Disk.restart(crashes.below(1000))
+
+    // The next one may be cut off too.
+    Disk.power_loss_after = crashes.below(30)
+    try_to_salvage()
+    Disk.restart(crashes.below(1000))
+    Disk.power_loss_after = -1
+    was_stopped
+  })
+}
+
+test "a disk that fails any two calls in a row costs no more rows or gaps" (seed: u32) {
+  set_time_limit(120s)
+  var rng = random.new(seed)
+  check_each_interruption(edit rng, step => {
+    Fs.failing_calls = [step, 0]
+    try_to_salvage()
+    replace(edit Fs.failing_calls, []).size < 2
+  })
 }
