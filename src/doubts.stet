@@ -40,7 +40,7 @@ pub fn judge(found: Fragments, trunk: Subtree) -> Loose {
 }
 
 // Returns the pages that any of these nodes points to, apart from its own.
-fn children_among(found: Fragments, nodes: Set<PageNumber>) -> Set<PageNumber> {
+pub fn children_among(found: Fragments, nodes: Set<PageNumber>) -> Set<PageNumber> {
   var named = Set<PageNumber>()
   for first in nodes {
     :branch(children) = found[first].shape else continue

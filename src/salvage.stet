@@ -4,6 +4,7 @@ import ./catalog
 import ./events { Operator }
 import ./fragments
 import ./gaps
+import ./guesses
 import ./key_ranges { KeyRange }
 import ./page { PageNumber }
 import ./store { Scrubbed, Store }
@@ -30,7 +31,8 @@ pub fn run(edit db: Store) -> Scrubbed {
 
 // The new tree and its gaps are saved in one commit, so that no crash leaves one without the other.
 fn give_up(edit db: Store, lost: Set<PageNumber>) {
-  found = fragments.gather(db, lost)
+  var found = fragments.gather(db, lost)
+  guesses.restore_branches(db, edit found)
   plan = survey.plan(found)
   is_record_lost = found.any((_, fragment) => {
     fragment.shape is :gap_record and fragment.pages.any(number => lost.has(number))

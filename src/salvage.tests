@@ -152,6 +152,21 @@ test "salvage keeps the rows that it can, invents none, and has a gap for the re
   }
 }
 
+test "a lost root that can be guessed leaves no unmarked leaf in doubt, and no gap too wide" {
+  var db = new_store()
+  keys = List.filled_by(12, id => concat([id.zero_pad(2), ".".repeat(900)]))
+
+  // Each leaf is exactly full, so for all that its size shows, it had a next page.
+  catalog.apply(edit db, keys.map(key => Edit { key, value: forged_value(key, []) }))
+  if each(true, false) { unmark(edit db, _ => true) }
+
+  // These are the first leaves of the second and the third branch.
+  for number in [u32(0), 5, 9] { lose_page(db, number) }
+  _ = run(edit db)
+  expect all_rows(db).size == 10
+  expect gaps.read(db) == [4, 8].map(id => KeyRange { from: keys[id], to: keys[id + 1] })
+}
+
 // Leaves the files of a store that has lost pages, and may have lost the end of its log too.
 fn damaged_store(edit rng: Rng) -> List<Truth> {
   var db = new_store()
