@@ -115,6 +115,7 @@ pub fn pages_in_use(db: Store) -> Set<PageNumber> {
 pub fn apply(edit db: Store, take edits: List<Edit>) {
   claim never uses files except [Store.read, Store.commit]
   claim if succeeds { Store.commit returned _ }
+  claim before Store.commit(_, _, given_up) { given_up.is_empty() }
 
   edits.sort_with((a, b) => a.key < b.key)
   var draft = Draft(db)

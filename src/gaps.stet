@@ -14,6 +14,10 @@ Record is Bytes { is_saved = true }
 
 // Returns the gaps in key order. If their record is lost, every key is in one.
 pub fn read(db: Store) -> List<KeyRange> {
+  claim not read_record failed _ or result == [KeyRange {}]
+  claim every read_record(_) returned recorded { result == recorded }
+  claim read_record called
+
   read_record(db) catch loss {
     Operator.tell(:lost(loss))
     [KeyRange {}]

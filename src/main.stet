@@ -136,6 +136,11 @@ fn change(folder: Path, take edits: List<Edit>) -> Outcome {
 }
 
 fn get(folder: Path, key: [u8]) -> Outcome {
+  // A key that's in a gap never passes for one that didn't exist.
+  claim if succeeds and result.exit_code == exit_no_such_key {
+    any gaps.read(_) returned all { not key_ranges.covers(all, key) }
+  }
+
   db = store.open(folder)
   if catalog.get(db, key) is some(value) { return Outcome { output: concat([value, "\n"]) } }
   if gaps.read(db).first_where(gap => gap.has(key)) is some(gap) {
@@ -148,6 +153,13 @@ fn get(folder: Path, key: [u8]) -> Outcome {
 }
 
 fn scan(folder: Path, range: KeyRange) -> Outcome {
+  // A scan passes for complete only if none of its keys is in a gap.
+  claim if succeeds and result.exit_code == 0 {
+    any gaps.read(_) returned all {
+      every key: List<u8> { not (range.has(key) and key_ranges.covers(all, key)) }
+    }
+  }
+
   db = store.open(folder)
   var output = List<u8>()
   losses = catalog.scan(db, range, entry => output.extend(rows.line_of(entry)))

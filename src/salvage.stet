@@ -12,6 +12,12 @@ import ./survey
 
 // Returns the counts of the scrub that it ends with.
 pub fn run(edit db: Store) -> Scrubbed {
+  claim never uses files except [files.read, Store.read, Store.scrub, Store.commit]
+  claim Store.commit.calls.size <= 1
+  claim before Store.commit(_, _, _) {
+    Store.first_page_ahead returned none and gaps.write returned _
+  }
+
   if db.first_page_ahead() is some(loss) { fail loss }
 
   // A page has to be found lost both before and after the scrub, in case the disk only faltered.

@@ -17,6 +17,8 @@ data Found { entry: Entry, is_astray: Bool }
 
 // Returns the rows that can be reached from the root, in key order and with no key twice.
 pub fn scan(folder: Path, range: KeyRange) -> List<Entry> {
+  claim never uses files except [files.read, io.lock]
+
   if not store.has_store(folder) { fail store.Refusal.not_a_store }
   _lock = io.lock("{folder}/")
   pages = page_file.open_to_read("{folder}/pages") catch io.Error { reason: :missing, .. } {
