@@ -14,6 +14,7 @@ Record is Bytes { is_saved = true }
 
 // Returns the gaps in key order. If their record is lost, every key is in one.
 pub fn read(db: Store) -> List<KeyRange> {
+  claim never uses files except [Store.read]
   claim not read_record failed _ or result == [KeyRange {}]
   claim every read_record(_) returned recorded { result == recorded }
   claim read_record called

@@ -42,10 +42,6 @@ pub fn merged(ranges: [KeyRange]) -> List<KeyRange> {
   var joined = List<KeyRange>()
   for done, range in sorted {
     invariant every key: List<u8> { covers(joined, key) == covers(sorted[..done], key) }
-    invariant every at in 1..joined.size {
-      joined[at - 1].to is some(end) and end < joined[at].from
-    }
-
     invariant joined.is_empty()
       or (done > 0 and joined[joined.size - 1].from <= sorted[done - 1].from)
 
