@@ -1,7 +1,9 @@
 # Notes
 
 ## Open questions
-None.
+- **Should `salvage` ask before it leaves out doubtful rows?** It doesn't, as the ticket says to
+  leave them out. In a store from before `salvage`, that can be every row below a lost branch or
+  root, and it can't be undone. README.md says when, and how to rule it out beforehand.
 
 ## Rules that must always hold
 1. I'm never given data from a damaged page, or from an old one whose checksum is valid. The only
@@ -61,3 +63,8 @@ None.
   than both the index and the log.
 - A store has at most 2^30 pages, which is 4 TiB. Stores from before `salvage` was added still open,
   but once one is written to, a program from before then can't read it.
+- A salvage that leaves no gaps exits with 2 if it can't write a page, as a scrub does.
+- `salvage` builds the tree's branches anew, so a later gap goes by the new tree's leaves.
+- If `scan --unchecked` finds a key twice, it prints the row that's where the key would be looked
+  for. A long row that it prints may mix pages of different versions.
+- On a folder with no store, `salvage` and `scan --unchecked` exit with 2, as other commands do.
