@@ -1,9 +1,10 @@
 # Notes
 
 ## Open questions
-- **Should `salvage` ask before it leaves out doubtful rows?** It doesn't, as the ticket says to
-  leave them out. In a store from before `salvage`, that can be every row below a lost branch or
-  root, and it can't be undone. README.md says when, and how to rule it out beforehand.
+- **Should `append` create a missing key that's in a gap?** The ticket says that a key that isn't
+  there counts as empty, but this one may be a lost row, and the new note would pass for its whole
+  value. Rule 8 outranks the ticket, so `append` changes nothing and exits with 3, as `get` does. So
+  a stage can't start a new row in a gap by `append` until the gaps are cleared. `put` still can.
 
 ## Rules that must always hold
 1. I'm never given data from a damaged page, or from an old one whose checksum is valid. The only
@@ -19,6 +20,8 @@
 8. Until I clear the gaps, a lost row never passes for one that didn't exist.
 9. Wherever a crash stops a salvage, rules 7 and 8 hold, and running it again gives the same rows
    and gaps as an uninterrupted one.
+10. Appends that run at once all take effect, each exactly once and in one piece.
+11. An append never changes what the value already had, nor any other row.
 
 ## Other rules
 - Keys and values may have any size, and keys sort by their bytes. Neither can contain a line feed,
@@ -30,7 +33,9 @@
 - Each repair is printed as it happens, so a slow reader of standard error, as in
   `drill 2>&1 | less`, holds up other commands.
 - A change is saved once the log has it. If writing its pages or the index then fails, that's
-  reported, and the command still succeeds. A command that's killed may have saved its change.
+  reported, and the command still succeeds. A command that's killed may have saved its change. So
+  may one that fails to sync the log, if the log then can't be cut back or the power goes. Repeating
+  such an `append` may add its text twice, so `get` the row first.
 - If recovery finds commits whose pages weren't written, it first copies the whole log, in case
   their sync had failed. If it can't, as on a full disk, it says so and goes on, and a power cut may
   then break those pages' chains.
@@ -59,6 +64,7 @@
 - Gaps last as rows do. If their record is lost for good, every key counts as in a gap, and
   `salvage` records that. If a page of the tree is lost as well, `gaps --clear` fails with 3 until
   after a salvage.
+- `salvage` doesn't ask before it leaves out doubtful rows, since it has to run unattended.
 - `salvage` gives up nothing, and exits with 3, if the store refuses to open or any page is newer
   than both the index and the log.
 - A store has at most 2^30 pages, which is 4 TiB. Stores from before `salvage` was added still open,
