@@ -27,6 +27,7 @@ data Options { folder: cli.File, command: Command }
 type Command =
   | init(InitOptions)  // make an empty store
   | put(key: Text, value: Text)  // set a key's value
+  | append(key: Text, text: Text)  // add to the end of a key's value, or create the key
   | get(key: Text)  // print a key's value
   | delete(key: Text)  // remove a key, if it's there
   | load  // set keys in one commit, from lines of KEY, a tab and VALUE on standard input
@@ -89,6 +90,7 @@ fn run(folder: Path, command: Command) -> Outcome {
       Outcome {}
     }
     :put(key, value) => change(folder, [rows.new_row(typed(key), typed(value))])
+    :append(key, text) => append(folder, typed(key), typed(text))
     :get(key) => get(folder, typed(key))
     :delete(key) => change(folder, [Edit { key: typed(key), value: none }])
     :load => change(folder, rows.parse(io.read_stdin()))
@@ -135,6 +137,16 @@ fn change(folder: Path, take edits: List<Edit>) -> Outcome {
   Outcome {}
 }
 
+// The store stays open from the read to the commit, so no other command can come between them.
+fn append(folder: Path, key: [u8], text: [u8]) -> Outcome {
+  if rows.flaw(key, text) is some(problem) { fail problem }
+  var db = store.open(folder)
+  earlier = catalog.get(db, key)
+  if earlier is none and warn_if_in_gap(db, key) { return Outcome { exit_code: exit_data_lost } }
+  catalog.apply(edit db, [Edit { key, value: concat([earlier else [], text]) }])
+  Outcome {}
+}
+
 fn get(folder: Path, key: [u8]) -> Outcome {
   // A key that's in a gap never passes for one that didn't exist.
   claim if succeeds and result.exit_code == exit_no_such_key {
@@ -143,13 +155,17 @@ fn get(folder: Path, key: [u8]) -> Outcome {
 
   db = store.open(folder)
   if catalog.get(db, key) is some(value) { return Outcome { output: concat([value, "\n"]) } }
-  if gaps.read(db).first_where(gap => gap.has(key)) is some(gap) {
-    complain("the key may have been lost, as it's in the gap {gap}")
-    return Outcome { exit_code: exit_data_lost }
-  }
-
+  if warn_if_in_gap(db, key) { return Outcome { exit_code: exit_data_lost } }
   complain("no such key")
   Outcome { exit_code: exit_no_such_key }
+}
+
+// Returns whether a key that isn't there may have been lost.
+fn warn_if_in_gap(db: store.Store, key: [u8]) -> Bool {
+  all = gaps.read(db)
+  gap = all.first_where(each => each.has(key)) else return false
+  complain("the key may have been lost, as it's in the gap {gap}")
+  true
 }
 
 fn scan(folder: Path, range: KeyRange) -> Outcome {

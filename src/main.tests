@@ -429,3 +429,100 @@ test "a salvage and another command act as if one ran after the other" with scen
     check_concurrent("db salvage", "db {other}", reads: ["db scan", "db gaps"])
   })
 }
+
+test "an append adds to a value or creates it, and repairs a page on its way" with scenarios {
+  scenarios.run(main, autostart: false, () => {
+    (note, digits) = ("-h\tflat-fielded, 2.5\u{2033} ", "0123456789".repeat(420))
+    for command in ["init", "append M31 spiral", "append -- M31 '{note}'"] {
+      expect run_command("db {command}") == CommandResult {}
+    }
+
+    expect answer("inject stale 0") == (0, "")
+    appended = run_command("db append M31 {digits}")
+    expect appended is CommandResult { exit_code: 0, stdout: "", .. }
+    expect appended.stderr.contains("repaired page 0")
+
+    expect run_command("db append M31 'two\nlines'").exit_code == 2
+    expect run_command("db append M3 ''") == CommandResult {}
+    expect answer("scan") == (0, "M3\t\nM31\tspiral{note}{digits}\n")
+  })
+}
+
+test "an append that's empty, or that put would refuse, changes nothing" with scenarios {
+  with_catalog(() => {
+    files = all_files()
+    expect run_command("db append M31 ''") == CommandResult {}
+    for folder in ["db", "other"] {
+      for row in ["'a\tb' c", "'a\nb' ''", "M31 'b\nc'", "'a\tb' 'b\nc'"] {
+        refusal = run_command("{folder} append {row}")
+        expect refusal.exit_code == 2 and refusal == run_command("{folder} put {row}")
+      }
+    }
+
+    expect run_command("other append M31 a") == refused(2, "there's no store there")
+    expect all_files() == files
+  })
+}
+
+// The sizes make leaves split, and rows spill into more pages.
+test "appends agree with a plain map" (seed: u32) with scenarios {
+  set_time_limit(120s)
+  with_catalog(() => {
+    var model = Map<Text, Text>(), rng = random.new(seed)
+    (model["M31"], model["M87"]) = ("spiral", "elliptical")
+    for step in 0..8 {
+      key: Text = ["", "M3", "M31", "M87", "M".repeat(5000)][rng.below(5)]
+      text = "{step}".repeat([0, 1, 120, 2500, 5000][rng.below(5)])
+      expect run_command("db append '{key}' '{text}'") == CommandResult {}
+      model.get_or_insert(key, "").add(text)
+    }
+
+    expected = model.keys().sorted().map(each => "{each}\t{model[each]}\n").join("")
+    expect answer("scan") == (0, expected)
+  })
+}
+
+test "an append never takes a row that may be lost for an empty one" with scenarios {
+  text = each("note", "''")
+  with_four_leaves(() => {
+    lose_page(2)
+    unsalvaged = run_command("db append M31 {text}")
+    expect unsalvaged.exit_code == 3 and unsalvaged == run_command("db get M31")
+
+    expect answer("salvage") == (3, "M31\tM42\n")
+    files = all_files()
+    for key in ["M31", "M33"] {
+      expect run_command("db append {key} {text}")
+        == refused(3, "the key may have been lost, as it's in the gap from 'M31' to before 'M42'")
+    }
+
+    expect all_files() == files
+  })
+}
+
+test "a gap holds up appends to just its missing keys, until it's cleared" with scenarios {
+  with_four_leaves(() => {
+    lose_page(2)
+    expect answer("salvage") == (3, "M31\tM42\n")
+    for command in [
+      "append M3 below", "delete M42", "append M42 above", "put M31 re", "append M31 loaded",
+      "gaps --clear", "append M33 new",
+    ] {
+      expect run_command("db {command}") == CommandResult {}
+    }
+
+    expect answer("scan --from M3 --to M5")
+      == (0, "M3\tbelow\nM31\treloaded\nM33\tnew\nM42\tabove\n")
+  })
+}
+
+test "if the gaps' record is lost, an append adds to rows, but creates none" with scenarios {
+  with_four_leaves(() => {
+    lose_page(2)
+    expect answer("salvage").0 == 3
+    lose_page(5)
+    expect answer("append Z note") == (3, "") and answer("get Z") == (3, "")
+    expect run_command("db append M51 y") == CommandResult {}
+    expect answer("get M51") == (0, "{"x".repeat(2500)}y\n")
+  })
+}
