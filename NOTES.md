@@ -33,9 +33,10 @@
 - Each repair is printed as it happens, so a slow reader of standard error, as in
   `drill 2>&1 | less`, holds up other commands.
 - A change is saved once the log has it. If writing its pages or the index then fails, that's
-  reported, and the command still succeeds. A command that's killed may have saved its change. So
-  may one that fails to sync the log, if the log then can't be cut back or the power goes. Repeating
-  such an `append` may add its text twice, so `get` the row first.
+  reported, and the command still succeeds. A command that's killed may have saved its change.
+- A commit that fails is cut off the log. If the disk refuses that too, or the power goes before the
+  cut is on disk, the change may be saved although the command exits with 2. `append` warns of it if
+  the cut was refused. Repeating such an append, or a killed one, may add its text twice.
 - If recovery finds commits whose pages weren't written, it first copies the whole log, in case
   their sync had failed. If it can't, as on a full disk, it says so and goes on, and a power cut may
   then break those pages' chains.

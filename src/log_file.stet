@@ -70,6 +70,9 @@ pub fn open(path: Path) -> LogFile { LogFile { appender: io.open_appender(path) 
 
 pub fn LogFile.size(self) -> Size { @appender.size }
 
+// Unlike `size`, this counts whatever a failed append couldn't take back.
+pub fn LogFile.size_on_disk(self) -> Size { @appender.file.size() }
+
 pub fn LogFile.cut_to(edit self, size: Size) { @appender.cut_to(size) }
 
 pub fn LogFile.sync(edit self) { @appender.sync() }

@@ -21,6 +21,8 @@ const exit_no_such_key: u8 = 1
 const exit_failed: u8 = 2
 const exit_data_lost: u8 = 3
 
+const may_be_added = "the text may have been added despite a failure, so get the row before a retry"
+
 // Keeps a catalog in DIR, and rebuilds any page that it finds damaged or outdated.
 data Options { folder: cli.File, command: Command }
 
@@ -143,7 +145,12 @@ fn append(folder: Path, key: [u8], text: [u8]) -> Outcome {
   var db = store.open(folder)
   earlier = catalog.get(db, key)
   if earlier is none and warn_if_in_gap(db, key) { return Outcome { exit_code: exit_data_lost } }
-  catalog.apply(edit db, [Edit { key, value: concat([earlier else [], text]) }])
+
+  catalog.apply(edit db, [Edit { key, value: concat([earlier else [], text]) }]) catch io.Error(e) {
+    if db.may_keep_failed_commit() { complain(may_be_added) }
+    fail e
+  }
+
   Outcome {}
 }
 
@@ -248,6 +255,8 @@ fn main() -> u8 {
       }
     }
 
+    // Even printing nothing can fail, and an append that's saved mustn't seem to need repeating.
+    if outcome.output.is_empty() { return outcome.exit_code }
     io.with_stdout(add => add(outcome.output)) catch e { return stop(exit_failed, e.unquoted()) }
     outcome.exit_code
   }

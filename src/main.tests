@@ -2,6 +2,7 @@
 import server/scenarios {
   CommandResult, check_all_or_nothing, check_concurrent, read_file_bytes, run_command, write_file,
 }
+import sim
 
 // The store has one page, which is at version 2: an image and one change.
 fn with_catalog(scene: fn()) {
@@ -270,6 +271,7 @@ test "whatever fails while a scrub mends a chain, nothing is lost" with scenario
 
 table Concurrent | arguments: Str {
   put            | "db put M31 barred"
+  append         | "db append M31 s"
   delete         | "db delete M87"
   scan           | "db scan"
   compact        | "db compact"
@@ -524,5 +526,71 @@ test "if the gaps' record is lost, an append adds to rows, but creates none" wit
     expect answer("append Z note") == (3, "") and answer("get Z") == (3, "")
     expect run_command("db append M51 y") == CommandResult {}
     expect answer("get M51") == (0, "{"x".repeat(2500)}y\n")
+  })
+}
+
+test "two appends at once act as if one ran after the other" with scenarios {
+  key = each("M31", "M1")
+  with_catalog(() => {
+    check_concurrent("db append {key} first", "db append {key} second", reads: ["db scan"])
+  })
+}
+
+// Unlike a put, an append can't just be repeated, so it has to say what happened.
+test "whatever fails, an append adds its text once, or says that it may not have" with scenarios {
+  note = "n".repeat(5000)
+
+  // Given both of these, `simulate` forbids building on pages whose sync has failed, although the
+  // log rebuilds those. So this test makes the next run, and the power cut after it, itself.
+  left_out = each(sim.FaultKind.power_loss, :error)
+  with_catalog(() => {
+    appended = simulate(except: [left_out], () => run_command("db append M31 {note}"))
+    expect answer("append M31 !") == (0, "")
+    scenarios.power_loss()
+
+    found = answer("scan")
+    is_added = found == (0, "M31\tspiral{note}!\nM87\telliptical\n")
+    expect is_added or found == (0, "M31\tspiral!\nM87\telliptical\n")
+    match appended.exit_code {
+      0 => expect is_added
+      2 if appended.stderr.contains(may_be_added) => {}
+      2 | 3 => expect not is_added  // The next test checks the reason, as printing can fail here.
+      else => expect appended.exit_code is 137 | 143  // It was killed.
+    }
+  })
+}
+
+test "an append that the log won't take changes no row, and says why" with scenarios {
+  (fault, reason) = each(
+    ("FileControl.append, 1, failed(full)", "the disk is full"),
+    ("Disk.sync_yielding, 2, failed(other)", "the system reported an error"),
+  )
+
+  with_catalog(() => {
+    appended = simulate(replay: "error({fault})", () => run_command("db append M31 s"))
+    expect appended == refused(2, "db/log: {reason}")
+    expect run_command("db get M31") == CommandResult { stdout: "spiral\n" }
+  })
+}
+
+test "an append warns if it fails, and then can't be cut off the log" with scenarios {
+  // The simulation follows a failed sync with a power cut, which loses the commit after all.
+  (fault, value) = each(("FileInfo.stat, 4", "spirals\n"), ("Disk.sync_yielding, 2", "spiral\n"))
+  with_catalog(() => {
+    replay = "error({fault}, failed(other)), error(Disk.truncate_and_reopen, 1, failed(other))"
+    appended = simulate(replay: replay, () => run_command("db append M31 s"))
+    expect appended.exit_code == 2 and appended.stderr.contains(may_be_added)
+    expect answer("get M31") == (0, value)
+  })
+}
+
+test "an append that's saved succeeds, even if standard output has failed" with scenarios {
+  with_catalog(() => {
+    simulate(replay: "error(Stdout.flush, 1, failed(other))", () => {
+      expect run_command("db append M31 s") == CommandResult {}
+      expect run_command("db get M31").exit_code == 2  // This is the first to meet the fault.
+    })
+
+    expect answer("get M31") == (0, "spirals\n")
   })
 }

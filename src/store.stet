@@ -192,6 +192,12 @@ pub fn Store.commit(
   @compact_if_due(earlier_log_end)
 }
 
+// A commit that fails is cut off the log. If the disk refuses that too, the next `open` may find it
+// whole, and finish it.
+pub fn Store.may_keep_failed_commit(self) -> Bool {
+  (@log.size_on_disk() > @index.log_end) catch _ { true }
+}
+
 // A page that's empty, new or given up isn't rebuilt, so it can be used even if it's lost. But if
 // it's ahead of the index, it holds saved data that nothing else has.
 fn Store.content_to_replace(self, number: PageNumber, is_given_up: Bool) -> Content fails Loss {

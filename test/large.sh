@@ -16,6 +16,7 @@ make_rows 1 raw > rows
 cp db/pages stale
 make_rows 1000 reduced | "$PROGRAM" db load
 "$PROGRAM" db put obs-0500001 flagged
+"$PROGRAM" db append obs-0500002 ', flagged'
 "$PROGRAM" db delete obs-0000001
 cp db/pages healthy
 
@@ -23,6 +24,7 @@ cp db/pages healthy
 cp stale db/pages
 test "$("$PROGRAM" db pages | grep -c outdated)" -ge 1000
 test "$("$PROGRAM" db get obs-0500001 2> report)" = flagged
+test "$("$PROGRAM" db get obs-0500002 2> report)" = 'ra=94 raw, flagged'
 test "$("$PROGRAM" db scan 2> report | grep -c reduced)" = 1000
 cmp healthy db/pages
 
