@@ -141,6 +141,30 @@ fn change(folder: Path, take edits: List<Edit>) -> Outcome {
 
 // The store stays open from the read to the commit, so no other command can come between them.
 fn append(folder: Path, key: [u8], text: [u8]) -> Outcome {
+  claim never uses files except [files.read, store.open, store.Store.read, catalog.apply]
+  claim store.open.calls.size <= 1 and catalog.apply.calls.size <= 1
+  claim if succeeds { (result.exit_code == 0) == catalog.apply returned _ }
+
+  // Its one edit is to this key, and is the value that it read and then the text.
+  claim before catalog.apply(_, edits) {
+    any catalog.get(_, wanted) returned found {
+      wanted == key and edits == [Edit { key, value: concat([found else [], text]) }]
+    }
+  }
+
+  // A row that may have been lost is never started afresh.
+  claim before catalog.apply(_, _) {
+    catalog.get returned some(_)
+      or any gaps.read(_) returned all { not key_ranges.covers(all, key) }
+  }
+
+  // No other key is turned away.
+  claim if succeeds and result.exit_code != 0 {
+    result.exit_code == exit_data_lost
+      and catalog.get returned none
+      and any gaps.read(_) returned all { key_ranges.covers(all, key) }
+  }
+
   if rows.flaw(key, text) is some(problem) { fail problem }
   var db = store.open(folder)
   earlier = catalog.get(db, key)
