@@ -1,3 +1,4 @@
+import file_details
 import random
 import system { FakeDisk }
 import ./helpers { Listener, new_store, read_text, two_pages, write_text }
@@ -526,4 +527,20 @@ test "a lost page can be given up, but not one that's ahead" {
   expect db.commit(Map.of_pairs([(u32(1), copy "again".bytes)]), given_up: Set.of([
     u32(1),
   ])) fails Loss.ahead_of_log(1, 3)
+}
+
+test "a commit goes to the store that was opened, even once another has its name" {
+  create("new", 4)
+  var db = two_pages()
+  file_details.make_symlink("db", at: "current")
+  _ = take db
+  db = open("current")
+  io.remove("current")
+  file_details.make_symlink("new", at: "current")
+
+  other = ["log", "index"].map(name => io.read("new/{name}"))
+  write_text(edit db, 0, "newest")
+  _ = take db
+  expect ["log", "index"].map(name => io.read("new/{name}")) == other
+  expect read_text(open("db"), 0) == "newest" and Operator.events == []
 }
