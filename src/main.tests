@@ -1,4 +1,6 @@
 // These tests run the real main on a simulated machine.
+import file_details
+import io
 import server/scenarios {
   CommandResult, check_all_or_nothing, check_concurrent, read_file_bytes, run_command, write_file,
 }
@@ -592,5 +594,93 @@ test "an append that's saved succeeds, even if standard output has failed" with 
     })
 
     expect answer("get M31") == (0, "spirals\n")
+  })
+}
+
+// Every file below the folder, by its name there.
+fn files_in(folder: Str) -> Map<Text, List<u8>> {
+  scenarios.main_host().edit_disk(disk => {
+    var found = Map<Text, List<u8>>()
+    for path, bytes in disk.files {
+      if path.strip_prefix("{folder}/") is some(name) { found[name] = bytes }
+    }
+
+    found
+  })
+}
+
+fn write_files(folder: Str, files: Map<Text, List<u8>>) {
+  for name, bytes in files { write_file("{folder}/{name}", bytes) }
+}
+
+const every_command: List<Text> = [
+  "init",
+  "put M31 barred",
+  "append M31 s",
+  "get M31",
+  "delete M31",
+  "load",
+  "scan",
+  "scan --unchecked",
+  "pages",
+  "chain 0",
+  "scrub",
+  "salvage",
+  "gaps --clear",
+  "compact",
+  "inject record 0",
+  "drill --rounds 1 --seed 1",
+]
+
+// Makes "{top}/current" lead to "{top}/second". Returns where the first folder is afterwards.
+fn switch_folder(top: Str, is_by_link: Bool) -> Text {
+  scenarios.main_host().run_function(() => {
+    if is_by_link {
+      io.remove("./{top}/current")
+      file_details.make_symlink("second", at: "./{top}/current")
+    } else {
+      io.rename("./{top}/first", "./{top}/moved")
+      io.rename("./{top}/second", "./{top}/first")
+    }
+  })
+
+  if is_by_link { "{top}/first" } else { "{top}/moved" }
+}
+
+test "whenever its folder is switched, a command finishes where it began" with scenarios {
+  set_time_limit(120s)
+  (command, is_by_link) = (each(every_command), each(true, false))
+  with_catalog(() => {
+    // The first store has a commit to recover, so that each command writes all three files.
+    var first = files_in("db")
+    expect answer("put M1 crab") == (0, "")
+    first["log"] = file("log")
+    if command == "init" { first = Map.of_pairs([("notes", copy "no store".bytes)]) }
+    for setup in ["init", "put M31 other"] { expect run_command("new {setup}").exit_code == 0 }
+    second = files_in("new")
+
+    write_files("alone", first)
+    expected = run_command("alone {command}", input: "M42\tnebula")
+    rows_after = run_command("alone scan").stdout
+
+    // The first operation is the one that chooses the store.
+    for operation in 2..1000 {
+      top = "try{operation}"
+      write_files("{top}/first", first)
+      write_files("{top}/second", second)
+      scenarios.main_host()
+        .run_function(() => { file_details.make_symlink("first", at: "./{top}/current") })
+
+      (outcome, switched) = sim.pause_at_file_operation(
+        operation,
+        1m,
+        () => run_command("{top}/current {command}", input: "M42\tnebula"),
+        _ => switch_folder(top, is_by_link),
+      )
+
+      began_in = switched else break
+      expect files_in(if is_by_link { "{top}/second" } else { "{top}/first" }) == second
+      expect outcome == expected and run_command("{began_in} scan").stdout == rows_after
+    }
   })
 }
