@@ -1,10 +1,7 @@
 # Notes
 
 ## Open questions
-- **Should `append` create a missing key that's in a gap?** The ticket says that a key that isn't
-  there counts as empty, but this one may be a lost row, and the new note would pass for its whole
-  value. Rule 8 outranks the ticket, so `append` changes nothing and exits with 3, as `get` does. So
-  a stage can't start a new row in a gap by `append` until the gaps are cleared. `put` still can.
+None.
 
 ## Rules that must always hold
 1. I'm never given data from a damaged page, or from an old one whose checksum is valid. The only
@@ -22,6 +19,7 @@
    and gaps as an uninterrupted one.
 10. Appends that run at once all take effect, each exactly once and in one piece.
 11. An append never changes what the value already had, nor any other row.
+12. A command never changes another store, nor mixes two stores' rows.
 
 ## Other rules
 - Keys and values may have any size, and keys sort by their bytes. Neither can contain a line feed,
@@ -30,6 +28,10 @@
 - `load` skips empty lines, and the last line for a key wins. Deleting a missing key succeeds.
 - Commands on one store take turns. None holds it while reading standard input or printing standard
   output, so `load` and `scan` keep their rows in memory.
+- A command finishes on the store that had the name when it began, even if the folder is moved or a
+  link to it is switched, and even if it's still waiting for its input or its turn.
+- Any of the three files may be a link to another place in the folder. A command on such a store may
+  fail with 2 if the folder is switched before its turn.
 - Each repair is printed as it happens, so a slow reader of standard error, as in
   `drill 2>&1 | less`, holds up other commands.
 - A change is saved once the log has it. If writing its pages or the index then fails, that's

@@ -1,5 +1,4 @@
 // Damages a store on purpose, in the ways that disks do.
-import io
 import random { Rng }
 import ./chain { Chain }
 import ./events { Operator }
@@ -87,7 +86,7 @@ fn overwrite_page(db: Store, number: PageNumber, bytes: [u8]) {
 
 // This zeroes the record's checksum. Flipping a bit would undo itself the second time.
 fn damage_record(db: Store, position: Size) {
-  log = io.open_to_write("{db.folder}/log")
+  log = db.turn.folder.open_to_write(db.turn.log)
   log.write_at(position, u64(0).le_bytes())
   log.sync()
 }

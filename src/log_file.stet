@@ -66,7 +66,9 @@ fn Batch.add(edit self, item: Item) -> u64 {
 pub type LogFile { appender: io.Appender }
 
 // Makes an empty file if there's none.
-pub fn open(path: Path) -> LogFile { LogFile { appender: io.open_appender(path) } }
+pub fn open(folder: io.Folder, name: Str) -> LogFile {
+  LogFile { appender: folder.open_appender(name) }
+}
 
 pub fn LogFile.size(self) -> Size { @appender.size }
 

@@ -13,7 +13,7 @@ data Sample { log: LogFile, links: List<Link>, first_end: Size }
 
 // The log has two commits: page 0, and then pages 1 and 2.
 fn sample() -> Sample {
-  var log = open("log"), batch = Batch.for_new_log(first_header)
+  var log = open(io.Folder.open_to_edit("."), "log"), batch = Batch.for_new_log(first_header)
   var links: List<Link> = [batch.add_record(image_of(0))]
   batch.end_commit()
   first_end = batch.end
@@ -56,7 +56,7 @@ test "a frame from another place or generation isn't a record" {
 }
 
 test "a log that lost its end takes new records where the index expects them" {
-  var log = open("log"), batch = Batch.at(1, 500)
+  var log = open(io.Folder.open_to_edit("."), "log"), batch = Batch.at(1, 500)
   link = batch.add_record(image_of(3))
   log.append(batch)
   expect log.record_at(1, 500) == link.record

@@ -15,6 +15,7 @@ import ./page { PageNumber }
 import ./rows
 import ./salvage
 import ./store
+import ./store_folder
 import ./unchecked
 
 const exit_no_such_key: u8 = 1
@@ -95,7 +96,7 @@ fn run(folder: Path, command: Command) -> Outcome {
     :append(key, text) => append(folder, typed(key), typed(text))
     :get(key) => get(folder, typed(key))
     :delete(key) => change(folder, [Edit { key: typed(key), value: none }])
-    :load => change(folder, rows.parse(io.read_stdin()))
+    :load => load(folder)
     :scan(options) => {
       range = KeyRange { from: typed(options.from else ""), to: options.to.map(key => typed(key)) }
       if options.unchecked { scan_unchecked(folder, range) } else { scan(folder, range) }
@@ -135,6 +136,15 @@ fn open_with_page(folder: Path, number: PageNumber) -> store.Store {
 
 fn change(folder: Path, take edits: List<Edit>) -> Outcome {
   var db = store.open(folder)
+  catalog.apply(edit db, edits)
+  Outcome {}
+}
+
+// The folder is chosen before the input is read, but isn't locked until afterwards.
+fn load(folder: Path) -> Outcome {
+  chosen = store_folder.open(folder)
+  edits = rows.parse(io.read_stdin())
+  var db = store.open_in(chosen)
   catalog.apply(edit db, edits)
   Outcome {}
 }

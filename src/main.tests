@@ -249,7 +249,7 @@ test "a commit lasts once it's recovered, even if its own sync had failed" with 
       "db load",
       input: large_rows,
       reads: ["db scan", "db scrub"],
-      replay: "error(Disk.sync_yielding, 2, failed(other)), crash(Disk.truncate_and_reopen, 1), "
+      replay: "error(Disk.sync_yielding, 1, failed(other)), crash(Disk.truncate_and_reopen, 1), "
         + "late_power_loss(after_failed_sync, 1)",
       ignored_files: ["db/log", "db/index"],
     )
@@ -565,7 +565,7 @@ test "whatever fails, an append adds its text once, or says that it may not have
 test "an append that the log won't take changes no row, and says why" with scenarios {
   (fault, reason) = each(
     ("FileControl.append, 1, failed(full)", "the disk is full"),
-    ("Disk.sync_yielding, 2, failed(other)", "the system reported an error"),
+    ("Disk.sync_yielding, 1, failed(other)", "the system reported an error"),
   )
 
   with_catalog(() => {
@@ -577,7 +577,7 @@ test "an append that the log won't take changes no row, and says why" with scena
 
 test "an append warns if it fails, and then can't be cut off the log" with scenarios {
   // The simulation follows a failed sync with a power cut, which loses the commit after all.
-  (fault, value) = each(("FileInfo.stat, 4", "spirals\n"), ("Disk.sync_yielding, 2", "spiral\n"))
+  (fault, value) = each(("FileInfo.stat, 6", "spirals\n"), ("Disk.sync_yielding, 1", "spiral\n"))
   with_catalog(() => {
     replay = "error({fault}, failed(other)), error(Disk.truncate_and_reopen, 1, failed(other))"
     appended = simulate(replay: replay, () => run_command("db append M31 s"))

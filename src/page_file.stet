@@ -5,9 +5,13 @@ import ./page { PageNumber }
 pub type PageFile { file: io.File }
 
 // Makes an empty file if there's none.
-pub fn open(path: Path) -> PageFile { PageFile { file: io.open_to_write(path) } }
+pub fn open(folder: io.Folder, name: Str) -> PageFile {
+  PageFile { file: folder.open_to_write(name) }
+}
 
-pub fn open_to_read(path: Path) -> PageFile { PageFile { file: io.open(path) } }
+pub fn open_to_read(folder: io.Folder, name: Str) -> PageFile {
+  PageFile { file: folder.open(name) }
+}
 
 pub fn PageFile.count(self) -> u32 { u32(@file.size() / page.size) }
 

@@ -4,16 +4,19 @@
 // the index's end are finished here, and a part of one was never acknowledged and is dropped.
 part of store
 
-pub fn open(folder: Path) -> Store {
-  if not has_store(folder) { fail Refusal.not_a_store }
-  lock = io.lock("{folder}/")
-  log = log_file.open("{folder}/log")
+pub fn open(path: Path) -> Store { open_in(store_folder.open(path)) }
+
+pub fn open_in(take folder: StoreFolder) -> Store {
+  turn = folder.wait_for_turn()
+  if not turn.has_store() { fail Refusal.not_a_store }
+  log = log_file.open(turn.folder, turn.log)
   header = log.header() catch io.Error { reason: :other, .. } { none }
-  saved = read_index(folder)
+  saved = read_index(turn)
   index = starting_index(saved, header) else fail Refusal.index_and_log_lost
   if header != index.header or log.size() < index.log_end { Operator.tell(:log_damaged) }
 
-  var store = Store { folder, lock, pages: page_file.open("{folder}/pages"), log, index }
+  pages = page_file.open(turn.folder, turn.pages)
+  var store = Store { turn, pages, log, index }
   if store.log.size() > store.index.log_end { store.recover(header, had_index: saved is not none) }
 
   // An empty catalog answers without reading a page, so no read would find one that's ahead.
@@ -21,8 +24,11 @@ pub fn open(folder: Path) -> Store {
   store
 }
 
-fn read_index(folder: Path) -> Index? {
-  saved = io.read("{folder}/index") catch io.Error { reason: :missing | :other, .. } { return none }
+fn read_index(turn: Turn) -> Index? {
+  saved = turn.folder.read(turn.index) catch io.Error { reason: :missing | :other, .. } {
+    return none
+  }
+
   page_index.decode(saved)
 }
 
@@ -46,7 +52,7 @@ fn Store.confirm_generation(self) {
   }
 
   if header is some(found) and found.generation > @index.header.generation {
-    fail io.error("{@folder}/log", :changed)
+    fail @turn.folder.error(@turn.log, :changed)
   }
 }
 
@@ -92,13 +98,12 @@ fn Store.recover(edit self, header: Header?, had_index: Bool) {
 // Bytes whose sync has failed still read back, but no later sync saves them. Only a copy does. If
 // the disk is too full or too damaged for one, the catalog stays online without it.
 fn Store.rewrite_log(edit self) {
-  path: Path = "{@folder}/log"
-  io.copy_file(path, path) catch e {
+  @turn.folder.copy_file(@turn.log, @turn.log) catch e {
     Operator.tell(:log_not_rewritten(e.unquoted()))
     return
   }
 
-  @log = log_file.open(path)
+  @log = log_file.open(@turn.folder, @turn.log)
 }
 
 // Adds the log's later commits to the index. Returns how many there were, and their pages.

@@ -9,6 +9,7 @@ import ./log_file { Batch, Header, LogFile }
 import ./page { Content, Damage, Page, PageNumber, Verdict }
 import ./page_file { PageFile }
 import ./page_index { Index }
+import ./store_folder { StoreFolder, Turn }
 
 pub table Refusal    | message: Str {
   already_exists     | "there's already a store there"
@@ -18,27 +19,21 @@ pub table Refusal    | message: Str {
 
 // Other runs wait until it's dropped.
 pub type Store {
-  pub readonly folder: Path,
-  lock: io.Lock,
+  pub readonly turn: Turn,
   pub readonly pages: PageFile,
   log: LogFile,
   pub readonly index: Index,
 }
 
-pub fn has_store(folder: Path) -> Bool {
-  ["pages", "log", "index"].any(name => io.exists("{folder}/{name}"))
-}
-
-pub fn create(folder: Path, chain_limit: Limit) {
-  io.make_folders(folder)
-  _lock = io.lock("{folder}/")
-  if has_store(folder) { fail Refusal.already_exists }
+pub fn create(path: Path, chain_limit: Limit) {
+  turn = store_folder.open_or_create(path).wait_for_turn()
+  if turn.has_store() { fail Refusal.already_exists }
 
   var index = Index(Header { generation: 1, chain_limit })
   var batch = Batch.for_new_log(index.header)
   index.log_end = batch.end
-  io.save("{folder}/log", batch.drain())
-  io.save("{folder}/index", index.encode())
+  turn.folder.save(turn.log, batch.drain())
+  turn.folder.save(turn.index, index.encode())
 }
 
 pub fn Store.page_count(self) -> u32 { u32(@index.chains.size) }
@@ -237,7 +232,7 @@ spec fn is_log_synced() -> Bool {
 fn Store.save(edit self, records: [Record], changed: [Page]) -> Bool {
   // Neither a page nor the index ever gets ahead of the log.
   claim before PageFile.write(_, _, _) { is_log_synced() }
-  claim before io.save(_, _, _) { is_log_synced() }
+  claim before io.Folder.save(_, _, _, _, _) { is_log_synced() }
 
   // A commit that's acknowledged is in the log, with all of its records and then its mark.
   claim if succeeds and not records.is_empty() { is_log_synced() }
@@ -283,7 +278,7 @@ fn Store.write_pages(self, changed: [Page]) -> Bool {
 }
 
 fn Store.save_index(self) {
-  io.save("{@folder}/index", @index.encode()) catch e {
+  @turn.folder.save(@turn.index, @index.encode()) catch e {
     Operator.tell(:write_deferred(e.unquoted()))
   }
 }

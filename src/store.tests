@@ -125,8 +125,7 @@ test "an outdated page is caught even if the index is just as outdated" {
 }
 
 test "a commit that was never synced outlasts a power cut once it has been recovered" {
-  _ = two_pages()
-  index = read_index("db") else panic("a commit saves the index")
+  index = copy two_pages().index
   after = Page { number: 1, version: 2, content: copy "newest".bytes }
   var batch = Batch.at(index.header.generation, index.log_end)
   _ = batch.add_record(chain.image_record(after, index.chains[1].head))
@@ -543,4 +542,20 @@ test "a commit goes to the store that was opened, even once another has its name
   _ = take db
   expect ["log", "index"].map(name => io.read("new/{name}")) == other
   expect read_text(open("db"), 0) == "newest" and Operator.events == []
+}
+
+test "a store's file may be a link to another place in its folder, even once that's lost" {
+  name = each("pages", "log", "index")
+  _ = two_pages()
+  io.make_folders("db/fast")
+  io.rename("db/{name}", "db/fast/{name}")
+  file_details.make_symlink_below(io.Folder.open_to_edit("db"), at: name, to: "fast/{name}")
+  if each(true, false) { io.remove("db/fast/{name}") }
+
+  var db = open("db")
+  write_text(edit db, 0, "newest")
+  db.compact()
+  _ = take db
+  expect read_text(open("db"), 0) == "newest" and Fs.files.has("db/fast/{name}")
+  expect io.stat_no_follow("db/{name}")?.kind == :link
 }

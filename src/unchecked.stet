@@ -11,17 +11,18 @@ import ./page { PageNumber }
 import ./page_file { PageFile }
 import ./rows
 import ./store
+import ./store_folder
 
 // A row is astray if its key would be looked for in another leaf.
 data Found { entry: Entry, is_astray: Bool }
 
 // Returns the rows that can be reached from the root, in key order and with no key twice.
 pub fn scan(folder: Path, range: KeyRange) -> List<Entry> {
-  claim never uses files except [files.read, io.lock]
+  claim never uses files except [files.read, io.Folder.open_to_edit, io.Folder.lock]
 
-  if not store.has_store(folder) { fail store.Refusal.not_a_store }
-  _lock = io.lock("{folder}/")
-  pages = page_file.open_to_read("{folder}/pages") catch io.Error { reason: :missing, .. } {
+  turn = store_folder.open(folder).wait_for_turn()
+  if not turn.has_store() { fail store.Refusal.not_a_store }
+  pages = page_file.open_to_read(turn.folder, turn.pages) catch io.Error { reason: :missing, .. } {
     return []
   }
 

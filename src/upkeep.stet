@@ -17,7 +17,7 @@ pub fn Store.compact(edit self) {
 
   var index = Index(Header { ..@index.header, generation: @index.header.generation + 1 })
   var batch = Batch.for_new_log(index.header)
-  io.save_with("{@folder}/log", add => {
+  @turn.folder.save_with(@turn.log, add => {
     for number in 0..@page_count() {
       current = @read(number) catch loss { @stand_in(number, loss) }
       link = batch.add_record(chain.image_record(current, none))
@@ -31,7 +31,7 @@ pub fn Store.compact(edit self) {
 
   // After a crash here, the saved index is a generation behind, and so `open` rebuilds it.
   index.log_end = batch.end
-  @log = log_file.open("{@folder}/log")
+  @log = log_file.open(@turn.folder, @turn.log)
   @index = index
   @save_index()
 }
