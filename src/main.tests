@@ -684,3 +684,30 @@ test "whenever its folder is switched, a command finishes where it began" with s
     }
   })
 }
+
+test "an unrelated folder isn't taken for a lost store" with scenarios {
+  scenarios.run(main, autostart: false, () => {
+    write_file("site/pages/home.html", "<p>M31</p>\n")
+    write_file("night/log", "21:04 dome opened\n")
+    write_file("plates/index", "plate 1: M31\n")
+    write_file("plates/pages/1.txt", "spiral\n")
+    for command in ["site get k", "night salvage", "plates put M31 spiral"] {
+      expect run_command(command) == refused(2, "there's no store there")
+    }
+
+    expect run_command("site init") == refused(2, "'pages' is in the way of a new store")
+    expect files_in("site").keys() == ["pages/home.html"]
+  })
+}
+
+test "two damaged files still make a store" with scenarios {
+  with_catalog(() => {
+    for name in ["index", "log"] { write_file("other/{name}", "damaged\n") }
+    expect run_command("other get M31") == refused(3, store.Refusal.index_and_log_lost.message)
+
+    for name in ["pages", "log"] { write_file("db/{name}", "cut\n") }
+    salvaged = run_command("db salvage")
+    expect salvaged is CommandResult { exit_code: 3, stdout: "\t\n", .. }
+    expect salvaged.stderr.contains("gave up 1 lost page")
+  })
+}
