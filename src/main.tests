@@ -711,3 +711,53 @@ test "two damaged files still make a store" with scenarios {
     expect salvaged.stderr.contains("gave up 1 lost page")
   })
 }
+
+// What a folder has under one of a store's three names. A remnant is a store's file whose start is
+// damaged, which leaves nothing sound of an index.
+type Occupant = nothing | subfolder | empty_file | text_file | remnant | sound_file
+
+test "a folder is a store only if its files show it, and otherwise is left alone" (
+  occupants: [Occupant; 3],
+) with scenarios {
+  set_time_limit(120s)
+  with_four_leaves(() => {
+    write_file("site/notes", "not a store's")
+    var taken = List<Text>(), file_count = 0, has_sound_part = false
+    for at, name in ["pages", "log", "index"] {
+      occupant = occupants[at]
+      match occupant {
+        :nothing => continue
+        :subfolder => write_file("site/{name}/{name}", file(name))
+        :empty_file => write_file("site/{name}", "")
+        :text_file => write_file("site/{name}", "21:04 dome opened\n".repeat(500))
+        :remnant => write_file("site/{name}", concat(["x".repeat(50), file(name)[50..]]))
+        :sound_file => write_file("site/{name}", file(name))
+      }
+
+      taken.push(name)
+      if occupant is not :subfolder { file_count += 1 }
+      if occupant is :sound_file or (occupant is :remnant and name != "index") {
+        has_sound_part = true
+      }
+    }
+
+    no_store = "pagemend: there's no store there\n"
+    if file_count >= 2 or has_sound_part {
+      expect run_command("site init") == refused(2, "there's already a store there")
+      expect run_command("site get M31").stderr != no_store
+      return
+    }
+
+    files = files_in("site")
+    for command in every_command.filter(command => command != "init") {
+      outcome = run_command("site {command}", input: "M42\tnebula")
+      expect outcome.exit_code == 2 and outcome.stderr.ends_with(no_store)
+      expect files_in("site") == files
+    }
+
+    made = run_command("site init")
+    expect made.exit_code == if taken.is_empty() { 0 } else { 2 }
+    expect taken.all(name => made.stderr.contains("'{name}'"))
+    expect taken.is_empty() or files_in("site") == files
+  })
+}
