@@ -20,6 +20,7 @@ None.
 10. Appends that run at once all take effect, each exactly once and in one piece.
 11. An append never changes what the value already had, nor any other row.
 12. A command never changes another store, nor mixes two stores' rows.
+13. A command other than `init` never changes a folder that holds no store.
 
 ## Other rules
 - Keys and values may have any size, and keys sort by their bytes. Neither can contain a line feed,
@@ -76,4 +77,7 @@ None.
 - `salvage` builds the tree's branches anew, so a later gap goes by the new tree's leaves.
 - If `scan --unchecked` finds a key twice, it prints the row that's where the key would be looked
   for. A long row that it prints may mix pages of different versions.
+- A folder holds a store only if at least two of pages, log and index are files there, or the only
+  one has something sound in it: a page, the log's header or an image, or a whole index. In any
+  other folder, `init` exits with 2 if anything has one of those names, and says which.
 - On a folder with no store, `salvage` and `scan --unchecked` exit with 2, as other commands do.

@@ -7,9 +7,11 @@ import bytes { Bytes }
 import io
 import xxh
 import ./chain { Limit, Link, Record }
+import ./page { Page }
 
 const checksum_size = 8
 const frame_head_size = checksum_size + 2
+const max_frame_size = 2 * page.size  // A record has at most one page's content.
 
 // `generation` starts at 1, and goes up each time that the log is replaced.
 pub data Header { generation: u64, chain_limit: Limit }
@@ -106,11 +108,38 @@ fn LogFile.frame_at(self, generation: u64, position: Size) -> Frame? {
 // `rest` is the log from this position on. The checksum comes last, as it's the slowest way to turn
 // down bytes that are no frame at all.
 fn parse_frame(rest: [u8], generation: u64, position: Size) -> Frame? {
-  frame = try rest.slice(0, frame_head_size + Int(try rest.le16(checksum_size)))
+  frame = try unchecked_frame(rest)
   item = try bytes.try_decode<Item>(frame[frame_head_size..])
   checksum = xxh.xxh64(frame[checksum_size..], checksum_seed(generation, position))
   if frame.load_le64(0) != checksum { return none }
   Frame { item, checksum, end: position + frame.size }
+}
+
+fn unchecked_frame(rest: [u8]) -> [u8]? {
+  size = frame_head_size + Int(try rest.le16(checksum_size))
+  if size > max_frame_size { none } else { rest.slice(0, size) }
+}
+
+// Whether a file that may be anything has a log's header, or an image. Without the header, no other
+// frame's checksum can be checked, but an image has its page's as well.
+pub fn has_sound_part(file: io.File) -> Bool {
+  size = file.size()
+  for start in 0..size by max_frame_size {
+    window =
+      file.read_exact(start, min(2 * max_frame_size, size - start)) else fail file.error(:changed)
+    if start == 0 and parse_frame(window, generation: 0, position: 0) is not none { return true }
+    for at in 0..min(max_frame_size, window.size) {
+      if unchecked_frame(window[at..]) is some(frame) and is_sound_image(frame) { return true }
+    }
+  }
+
+  false
+}
+
+fn is_sound_image(frame: [u8]) -> Bool {
+  item = bytes.try_decode<Item>(frame[frame_head_size..]) else return false
+  :record(Record { stamp, step: :image(content), .. }) = item else return false
+  Page { number: stamp.number, version: stamp.version, content }.stamp() == stamp
 }
 
 pub fn LogFile.header(self) -> Header? {

@@ -282,6 +282,7 @@ fn main() -> u8 {
           if refusal is :index_and_log_lost { exit_data_lost } else { exit_failed },
           refusal.message,
         )
+        store.InTheWay(obstacles) => stop(exit_failed, "{obstacles}")
         rows.BadRow(problem) => stop(exit_failed, "{problem}")
         NoSuchPage(missing) => stop(exit_failed, "there's no page {missing.number}")
         faults.CannotInject(problem) => stop(exit_failed, problem.message)

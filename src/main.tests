@@ -577,7 +577,7 @@ test "an append that the log won't take changes no row, and says why" with scena
 
 test "an append warns if it fails, and then can't be cut off the log" with scenarios {
   // The simulation follows a failed sync with a power cut, which loses the commit after all.
-  (fault, value) = each(("FileInfo.stat, 6", "spirals\n"), ("Disk.sync_yielding, 1", "spiral\n"))
+  (fault, value) = each(("FileInfo.stat, 8", "spirals\n"), ("Disk.sync_yielding, 1", "spiral\n"))
   with_catalog(() => {
     replay = "error({fault}, failed(other)), error(Disk.truncate_and_reopen, 1, failed(other))"
     appended = simulate(replay: replay, () => run_command("db append M31 s"))

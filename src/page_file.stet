@@ -20,6 +20,14 @@ pub fn PageFile.read(self, number: PageNumber) -> List<u8> {
   @file.read_exact(Int(number) * page.size, page.size) else []
 }
 
+pub fn PageFile.has_sound_page(self) -> Bool {
+  for number in 0..@count() {
+    if page.decode(@read(number)) is not none { return true }
+  }
+
+  false
+}
+
 pub fn PageFile.write(self, number: PageNumber, bytes: [u8]) {
   require bytes.size == page.size
 

@@ -17,6 +17,16 @@ pub table Refusal    | message: Str {
   index_and_log_lost | "the index is damaged or outdated, and the log is too damaged to rebuild it"
 }
 
+// A folder has no store, but has something else under these of a store's names.
+pub data InTheWay { names: List<Text> }
+
+pub InTheWay is Shown {
+  fn text(self) -> Text {
+    listed = @names.map(name => "'{name}'").join(" and ")
+    "{listed} {if @names.size == 1 { "is" } else { "are" }} in the way of a new store"
+  }
+}
+
 // Other runs wait until it's dropped.
 pub type Store {
   pub readonly turn: Turn,
@@ -28,6 +38,8 @@ pub type Store {
 pub fn create(path: Path, chain_limit: Limit) {
   turn = store_folder.open_or_create(path).wait_for_turn()
   if turn.has_store() { fail Refusal.already_exists }
+  taken = turn.names_taken()
+  if not taken.is_empty() { fail InTheWay { names: taken } }
 
   var index = Index(Header { generation: 1, chain_limit })
   var batch = Batch.for_new_log(index.header)

@@ -3,7 +3,12 @@
 import file_details
 import io
 import system
+import ./log_file
+import ./page_file
+import ./page_index
 import ./store { Refusal }
+
+const names: List<Text> = ["pages", "log", "index"]
 
 pub type StoreFolder { path: Path, handle: io.Folder }
 
@@ -57,4 +62,18 @@ fn StoreFolder.locate(self, name: Str) -> Text {
   }
 }
 
-pub fn Turn.has_store(self) -> Bool { ["pages", "log", "index"].any(name => @folder.exists(name)) }
+// Others use these names too, so one file alone has to show that it's a store's.
+pub fn Turn.has_store(self) -> Bool {
+  files = [@pages[..], @log, @index].filter(name => @folder.stat(name)?.kind == :file)
+  [only] = files else return files.size >= 2
+  if only == @pages {
+    page_file.open_to_read(@folder, only).has_sound_page()
+  } else if only == @log {
+    log_file.has_sound_part(@folder.open(only))
+  } else {
+    page_index.decode(@folder.read(only)) is not none
+  }
+}
+
+// Returns those of a store's names that anything has.
+pub fn Turn.names_taken(self) -> List<Text> { names.filter(name => @folder.exists(name)) }
