@@ -761,3 +761,24 @@ test "a folder is a store only if its files show it, and otherwise is left alone
     expect taken.is_empty() or files_in("site") == files
   })
 }
+
+const mismatch = "the log and the index are from different stores"
+
+test "another store's log or index is refused, and the right one brings the rows back"
+    with scenarios {
+  (name, last_step) = each(("log", "compact"), ("log", "put M42 nebula"), ("index", "scan"))
+  scenarios.run(main, autostart: false, () => {
+    for command in ["db init", "db put M31 spiral", "b init", "b put M31 other", "b {last_step}"] {
+      expect run_command(command).exit_code == 0
+    }
+
+    own = file(name)
+    write_file("db/{name}", file(name, folder: "b"))
+    for command in ["get M31", "salvage"] {
+      expect run_command("db {command}") == refused(2, mismatch)
+    }
+
+    write_file("db/{name}", own)
+    expect run_command("db get M31") == CommandResult { stdout: "spiral\n" }
+  })
+}
