@@ -782,3 +782,58 @@ test "another store's log or index is refused, and the right one brings the rows
     expect run_command("db get M31") == CommandResult { stdout: "spiral\n" }
   })
 }
+
+// Two stores with the same past have records at the same places, which is the hardest to tell.
+fn make_drawn_store(folder: Str, value: Str, seed: u32, step_count: Int) {
+  var rng = random.new(seed)
+  expect run_command("{folder} init") == CommandResult {}
+  for _ in 0..step_count {
+    step = if rng.chance(0.25) { "compact" } else { "put M{rng.below(3)} {value.repeat(2500)}" }
+    expect run_command("{folder} {step}") == CommandResult {}
+  }
+}
+
+test "whatever two stores' pasts, no command mixes one's log or index with the other's" (seed: u32)
+    with scenarios {
+  set_time_limit(120s)
+  var rng = random.new(seed)
+  name: Text = ["log", "index"][rng.below(2)]
+  scenarios.run(main, autostart: false, () => {
+    make_drawn_store("db", "a", seed, rng.below(5))
+    make_drawn_store("b", "b", seed ^ u32(rng.below(2)), rng.below(5))
+    if rng.chance(0.3) { scenarios.remove_file("db/pages") }
+    (own, had_pages) = (file(name), files_in("db").has("pages"))
+    write_files("before", files_in("db"))
+    rows_before = run_command("before scan").stdout
+
+    write_file("db/{name}", file(name, folder: "b"))
+    mixed = files_in("db")
+    for command in every_command.filter(command => command is not "init" | "scan --unchecked") {
+      expect run_command("db {command}", input: "M42\tnebula") == refused(2, mismatch)
+      expect files_in("db") == mixed
+    }
+
+    if had_pages and rng.chance(0.5) {
+      scenarios.remove_file("db/{name}")
+    } else {
+      write_file("db/{name}", own)
+    }
+
+    expect answer("scan") == (0, rows_before)
+  })
+}
+
+test "another store's commits aren't taken in, even if its log's header is damaged" (seed: u32)
+    with scenarios {
+  set_time_limit(120s)
+  var rng = random.new(seed)
+  scenarios.run(main, autostart: false, () => {
+    step_count = rng.below(4)
+    make_drawn_store("db", "a", seed, step_count)
+    make_drawn_store("b", "b", seed, step_count + 1 + rng.below(2))
+    rows_before = answer("scan")
+    write_file("db/log", file("log", folder: "b"))
+    flip_bit("log", 0)
+    expect answer("scan") == rows_before
+  })
+}
