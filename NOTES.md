@@ -19,7 +19,8 @@ None.
    and gaps as an uninterrupted one.
 10. Appends that run at once all take effect, each exactly once and in one piece.
 11. An append never changes what the value already had, nor any other row.
-12. A command never changes another store, nor mixes two stores' rows.
+12. A command never changes another store, nor mixes two stores' rows, within the limit that
+    README.md gives under "A file from another store".
 13. A command other than `init` never changes a folder that holds no store.
 
 ## Other rules
@@ -72,7 +73,8 @@ None.
 - `salvage` gives up nothing, and exits with 3, if the store refuses to open or any page is newer
   than both the index and the log.
 - A store has at most 2^30 pages, which is 4 TiB. Stores from before `salvage` was added still open,
-  but once one is written to, a program from before then can't read it.
+  but once one is written to, a program from before then can't read it. The same goes for stores
+  from before they had ids, and no such program can read a store that has one.
 - A salvage that leaves no gaps exits with 2 if it can't write a page, as a scrub does.
 - `salvage` builds the tree's branches anew, so a later gap goes by the new tree's leaves.
 - If `scan --unchecked` finds a key twice, it prints the row that's where the key would be looked

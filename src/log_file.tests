@@ -25,14 +25,14 @@ fn sample() -> Sample {
 
 fn committed(log: LogFile) -> (List<Link>, Size) {
   var found = List<Link>()
-  end = log.each_commit(1, 0, links => found.extend(links))
+  end = log.each_commit(first_header, 0, links => found.extend(links))
   (found, end)
 }
 
 test "what's appended reads back, by position and in order" {
   Sample { log, links, .. } = sample()
   expect log.header() == first_header
-  expect links.all(link => log.record_at(1, link.position) == link.record)
+  expect links.all(link => log.record_at(first_header, link.position) == link.record)
   expect committed(log) == (links, log.size())
 }
 
@@ -44,29 +44,31 @@ test "a commit that's cut short or damaged anywhere is left out whole" {
     expect committed(log) == ([links[0]], first_end)
     Fs.files["log"] = whole[..at] + [whole[at] ^ 1] + whole[at + 1..]
     expect committed(log) == ([links[0]], first_end)
-    expect not log.has_commit_from(1, first_end)
+    expect not log.has_commit_from(first_header, first_end)
   }
 }
 
-test "a frame from another place or generation isn't a record" {
+test "a frame from another place, generation or store isn't a record" {
   Sample { log, links, .. } = sample()
-  expect log.record_at(2, links[0].position) is none
+  other = each(Header { ..first_header, generation: 2 }, Header { ..first_header, store_id: 77 })
+  expect log.record_at(other, links[0].position) is none
   Fs.files["log"].insert(0, 0)
-  expect log.record_at(1, links[0].position + 1) is none
+  expect log.record_at(first_header, links[0].position + 1) is none
 }
 
 test "a log that lost its end takes new records where the index expects them" {
-  var log = open(io.Folder.open_to_edit("."), "log"), batch = Batch.at(1, 500)
+  var log = open(io.Folder.open_to_edit("."), "log"), batch = Batch.at(first_header, 500)
   link = batch.add_record(image_of(3))
   log.append(batch)
-  expect log.record_at(1, 500) == link.record
+  expect log.record_at(first_header, 500) == link.record
 }
 
 test "a mix of two attempts at a commit isn't a commit" {
   Sample { log, links, first_end } = sample()
-  var other_attempt = Batch.at(1, first_end)
+  var other_attempt = Batch.at(first_header, first_end)
   _ = other_attempt.add_record(image_of(3))
   expect other_attempt.end == links[2].position
   Fs.files["log"][first_end..links[2].position].copy_from(other_attempt.drain())
-  expect committed(log) == ([links[0]], first_end) and not log.has_commit_from(1, first_end)
+  expect committed(log) == ([links[0]], first_end)
+    and not log.has_commit_from(first_header, first_end)
 }

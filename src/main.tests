@@ -1,4 +1,5 @@
 // These tests run the real main on a simulated machine.
+import codec
 import file_details
 import io
 import server/scenarios {
@@ -835,5 +836,34 @@ test "another store's commits aren't taken in, even if its log's header is damag
     write_file("db/log", file("log", folder: "b"))
     flip_bit("log", 0)
     expect answer("scan") == rows_before
+  })
+}
+
+// The program wrote these before stores had ids, for `init` and `put M31 spiral`.
+fn write_older_store() {
+  log = "097cb2765bf85daa0a00c1e830823604431d011009786d63a93453463400c1fc0183c60d73114bdd84766b87"
+    + "ab36b8e6e8001f2d1af2d8010fd1d91001e0c1ab86500000004000034d33310673706972616c812389d46b91af"
+    + "9c0c00c1b7e31f09786d63a9345346"
+  index = "37fbfd7816c9f94683e830e27dcbf0823604431d0110a103c60daa79c5b584766b87ab36b8e6e8001f2d1a"
+    + "f2d8010fd1d9100114001868"
+  for (name, hex) in [("log", log), ("index", index)] {
+    write_file("db/{name}", codec.from_hex(hex) else panic("it's hex"))
+  }
+}
+
+test "a store from before ids still opens, and is told from a newer one" with scenarios {
+  name = each("log", "index")
+  scenarios.run(main, autostart: false, () => {
+    write_older_store()
+    expect answer("get M31") == (0, "spiral\n")
+    older_index = file("index")
+    for command in ["db put M1 crab", "db compact", "b init"] {
+      expect run_command(command) == CommandResult {}
+    }
+
+    write_file("db/index", older_index)
+    expect answer("scan") == (0, "M1\tcrab\nM31\tspiral\n")
+    write_file("db/{name}", file(name, folder: "b"))
+    expect run_command("db scan") == refused(2, mismatch)
   })
 }

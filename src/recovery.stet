@@ -12,6 +12,7 @@ pub fn open_in(take folder: StoreFolder) -> Store {
   log = log_file.open(turn.folder, turn.log)
   header = log.header() catch io.Error { reason: :other, .. } { none }
   saved = read_index(turn)
+  if saved is some(known) { refuse_other_store(known, header) }
   index = starting_index(saved, header) else fail Refusal.index_and_log_lost
   if header != index.header or log.size() < index.log_end { Operator.tell(:log_damaged) }
 
@@ -32,6 +33,12 @@ fn read_index(turn: Turn) -> Index? {
   page_index.decode(saved)
 }
 
+fn refuse_other_store(index: Index, header: Header?) {
+  if header is some(found) and found.store_id != index.header.store_id {
+    fail Refusal.different_stores
+  }
+}
+
 // The saved index stands unless the log is of a later generation. An empty one is then filled from
 // the log.
 fn starting_index(saved: Index?, header: Header?) -> Index? {
@@ -43,14 +50,15 @@ fn starting_index(saved: Index?, header: Header?) -> Index? {
   }
 }
 
-// `open` goes by the index if the disk won't read the log's header. That log may be of a later
-// generation, which a change would spoil, so this has to rule that out first.
-fn Store.confirm_generation(self) {
+// `open` goes by the index if the disk won't read the log's header. That log may be another store's
+// or of a later generation, which a change would spoil, so this has to rule those out first.
+fn Store.confirm_log(self) {
   header = @log.header() catch e {
     if @index.chains.any(entry => @record_at(entry.head) is not none) { return }
     fail e
   }
 
+  refuse_other_store(@index, header)
   if header is some(found) and found.generation > @index.header.generation {
     fail @turn.folder.error(@turn.log, :changed)
   }
@@ -68,12 +76,12 @@ fn Store.recover(edit self, header: Header?, had_index: Bool) {
   // A compacted log is saved with its first commit, and any other is finished before the next.
   generation = @index.header.generation
   if is_rebuild and generation > 1 and commits == 0 { fail Refusal.index_and_log_lost }
-  if has_tail and @log.has_commit_from(generation, @index.log_end) {
+  if has_tail and @log.has_commit_from(@index.header, @index.log_end) {
     fail Refusal.index_and_log_lost
   }
 
   if has_tail {
-    @confirm_generation()
+    @confirm_log()
     @log.cut_to(@index.log_end)
     is_outdated_log = header is some(found) and found.generation < generation
     if not is_outdated_log { Operator.tell(:dropped_unfinished_commit) }
@@ -109,8 +117,8 @@ fn Store.rewrite_log(edit self) {
 // Adds the log's later commits to the index. Returns how many there were, and their pages.
 fn Store.catch_up(edit self) -> (Int, Set<PageNumber>) {
   var commits = 0, touched = Set<PageNumber>(), all_follow = true
-  (generation, start) = (@index.header.generation, @index.log_end)
-  @index.log_end = @log.each_commit(generation, start, links => {
+  (header, start) = (@index.header, @index.log_end)
+  @index.log_end = @log.each_commit(header, start, links => {
     commits += 1
     for link in links {
       if not @index.add(link) { all_follow = false }

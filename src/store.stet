@@ -14,6 +14,7 @@ import ./store_folder { StoreFolder, Turn }
 pub table Refusal    | message: Str {
   already_exists     | "there's already a store there"
   not_a_store        | "there's no store there"
+  different_stores   | "the log and the index are from different stores"
   index_and_log_lost | "the index is damaged or outdated, and the log is too damaged to rebuild it"
 }
 
@@ -41,7 +42,8 @@ pub fn create(path: Path, chain_limit: Limit) {
   taken = turn.names_taken()
   if not taken.is_empty() { fail InTheWay { names: taken } }
 
-  var index = Index(Header { generation: 1, chain_limit })
+  store_id = Random.bytes(8).load_le64(0)
+  var index = Index(Header { generation: 1, chain_limit, store_id })
   var batch = Batch.for_new_log(index.header)
   index.log_end = batch.end
   turn.folder.save(turn.log, batch.drain())
@@ -70,8 +72,8 @@ pub fn Store.check(self, number: PageNumber) -> Verdict {
 // Whether each of these links that has been read from the log so far came back as it was written.
 spec fn Store.has_intact(self, links: [Link]) -> Bool {
   LogFile.record_at never failed
-    and every LogFile.record_at(_, generation, position) returned found {
-      generation != @index.header.generation
+    and every LogFile.record_at(_, header, position) returned found {
+      header != @index.header
         or every link in links { link.position != position or found == link.record }
     }
 }
@@ -160,7 +162,7 @@ pub fn Store.links(self, number: PageNumber) -> List<Link> fails Break {
 
 // A record on a bad sector breaks its chain just as a damaged one does.
 pub fn Store.record_at(self, position: Size) -> Record? {
-  @log.record_at(@index.header.generation, position) catch _ { none }
+  @log.record_at(@index.header, position) catch _ { none }
 }
 
 // Gives each page its new content, all or nothing. New pages have to follow on from the last one.
@@ -257,8 +259,8 @@ fn Store.save(edit self, records: [Record], changed: [Page]) -> Bool {
   }
 
   if records.is_empty() { return true }
-  @confirm_generation()
-  var batch = Batch.at(@index.header.generation, @index.log_end)
+  @confirm_log()
+  var batch = Batch.at(@index.header, @index.log_end)
   links = records.map(record => batch.add_record(record))
   batch.end_commit()
   @log.append(batch)

@@ -127,7 +127,7 @@ test "an outdated page is caught even if the index is just as outdated" {
 test "a commit that was never synced outlasts a power cut once it has been recovered" {
   index = copy two_pages().index
   after = Page { number: 1, version: 2, content: copy "newest".bytes }
-  var batch = Batch.at(index.header.generation, index.log_end)
+  var batch = Batch.at(index.header, index.log_end)
   _ = batch.add_record(chain.image_record(after, index.chains[1].head))
   batch.end_commit()
   io.open_to_write("db/log").add(batch.drain())
@@ -144,7 +144,7 @@ test "whatever became of a commit's sync, the log rebuilds all that's served aft
   entry = copy db.index.chains.get(number)
   version = (entry?.stamp.version else 0) + 1
   after = Page { number, version, content: rng.bytes(each(10, 1000, page.capacity)) }
-  var batch = Batch.at(db.index.header.generation, db.index.log_end)
+  var batch = Batch.at(db.index.header, db.index.log_end)
   _ = batch.add_record(chain.image_record(after, entry?.head))
   batch.end_commit()
   _ = take db
@@ -279,7 +279,7 @@ test "an index that the disk won't read is rebuilt" {
 test "a whole commit is refused if one of its records doesn't follow from the index" {
   var db = two_pages()
   skips_a_version = each(0, 1)
-  var batch = Batch.at(db.index.header.generation, db.index.log_end)
+  var batch = Batch.at(db.index.header, db.index.log_end)
   for number, entry in db.index.chains {
     version = entry.stamp.version + (if number == skips_a_version { 2 } else { 1 })
     after = Page { number: entry.stamp.number, version, content: ['x'] }

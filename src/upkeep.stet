@@ -122,7 +122,7 @@ pub fn Store.is_lost(self, number: PageNumber) -> Bool {
 
 fn Store.is_log_whole(self) -> Bool {
   {
-    end = @log.each_commit(@index.header.generation, 0, _ => {})
+    end = @log.each_commit(@index.header, 0, _ => {})
     end == @index.log_end and @log.header() == @index.header
   } catch io.Error { reason: :other, .. } {
     false
