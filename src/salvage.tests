@@ -261,3 +261,13 @@ test "a disk that fails any two calls in a row costs no more rows or gaps" (seed
     replace(edit Fs.failing_calls, []).size < 2
   })
 }
+
+test "however long the disk won't read, a salvage keeps a sound row" {
+  var db = new_store()
+  catalog.apply(edit db, [Edit { key: ['a'], value: ['1'] }])
+  for _ in 0..each(1..20) { Disk.read_at.answer_next(:failed(:other)) }
+  _ = run(edit db) catch _ {}
+
+  for _ in 0..20 { _ = db.check(0) }  // This uses up the failures.
+  expect all_rows(db) == [Entry { key: ['a'], value: ['1'] }] and gaps.read(db) == []
+}
