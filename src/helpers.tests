@@ -1,4 +1,6 @@
+import io
 import random
+import system { Disk, OpenFile }
 import ./blobs
 import ./events { Event, Operator }
 import ./faults
@@ -58,4 +60,55 @@ pub fn forged_value(key: [u8], ending: [u8]) -> List<u8> {
   usual = List.filled(blobs.bytes_per_page, u8('x'))
   overhead = node.encode(:leaf, [node.Entry { key, value: usual }]).size - usual.size
   concat([usual[overhead % usual.size..], ending])
+}
+
+// Counts the reads of some files, and refuses those from `first` to before `end`.
+pub type FalteringDisk { inodes: List<Int>, first: Int, end: Int, reads: Int = 0 }
+
+pub fn FalteringDisk.new(names: Str, first: Int, end: Int) -> FalteringDisk {
+  FalteringDisk {
+    inodes: names.words().filter_map(name => io.stat("db/{name}")?.inode),
+    first,
+    end,
+  }
+}
+
+pub FalteringDisk is Disk {
+  forward open,
+    open_like,
+    open_to_change,
+    open_above,
+    save_target,
+    draft,
+    draft_in_turn,
+    draft_like,
+    create_to_replace,
+    publish,
+    copy_range,
+    read_at_yielding,
+    write_at,
+    sync,
+    sync_yielding,
+    resize,
+    reserve,
+    truncate_and_reopen,
+    size,
+    stat_file,
+    lock,
+    is_locked,
+    sync_parent,
+    unlink,
+    keep_open,
+    free_space,
+    close,
+    real_path
+
+  fn read_at(edit self, file: OpenFile, at: Int, edit into: [u8]) -> Disk.read_at {
+    if Disk.stat_file(file) is :ok(found) and @inodes.has(found.inode) {
+      @reads += 1
+      if @first < @reads <= @end { return :failed(:other) }
+    }
+
+    Disk.read_at(file, at, edit into)
+  }
 }

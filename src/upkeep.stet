@@ -117,6 +117,11 @@ pub fn Store.chain_break(self, number: PageNumber) -> Break? {
 
 // Whether the page is neither sound nor can be rebuilt.
 pub fn Store.is_lost(self, number: PageNumber) -> Bool {
+  // No page is found lost on the word of a read that failed.
+  claim if succeeds and result {
+    PageFile.read never failed and LogFile.record_at never failed
+  }
+
   @check(number) is :damaged(_) and @chain_break(number) is not none
 }
 
