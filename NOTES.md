@@ -1,7 +1,12 @@
 # Notes
 
 ## Open questions
-None.
+- **May a change write over a page that the disk won't read?** If the index and the log have both
+  been put back to older copies, that page may have newer rows, which `scan --unchecked` would print
+  once the disk works. Nothing can show that. Rule 4 outranks rule 14 there, so a change to the page
+  goes ahead after a second try at reading it.
+- **Should `scrub` write over such a page?** That often heals a bad sector, and it used to. Rule 14
+  now forbids it, so the page is served from its chain until it's next changed.
 
 ## Rules that must always hold
 1. I'm never given data from a damaged page, or from an old one whose checksum is valid. The only
@@ -22,6 +27,8 @@ None.
 12. A command never changes another store, nor mixes two stores' rows, within the limit that
     README.md gives under "A file from another store".
 13. A command other than `init` never changes a folder that holds no store.
+14. However reads fail, no command destroys a row that I could read once the disk works again. The
+    first open question has the one exception.
 
 ## Other rules
 - Keys and values may have any size, and keys sort by their bytes. Neither can contain a line feed,
@@ -44,7 +51,10 @@ None.
 - If recovery finds commits whose pages weren't written, it first copies the whole log, in case
   their sync had failed. If it can't, as on a full disk, it says so and goes on, and a power cut may
   then break those pages' chains.
-- A scrub that can't write a page counts it as "not written", and exits with 2.
+- A page that the disk won't read is rebuilt and tried again, and is only written back if it reads.
+- A scrub that can't or won't write a page counts it as "not written", and exits with 2.
+- An index that the disk won't read is rebuilt only if the log ends in a whole commit and every page
+  agrees with it. Otherwise the store refuses to open, with 3.
 - A sound page with a broken chain gets a fresh image at its next change, or the next scrub.
 - A page that's newer than both the index and the log is reported, and isn't rolled back. A write
   that would take it for a free or a new page is refused. If the index is lost or knows of no page
@@ -57,7 +67,7 @@ None.
   been compacted since and its header is damaged. The store then goes back to before that commit,
   despite rules 1 and 6, and may cut off the rest of the log.
 - If the disk won't read the log's header, nor any page's newest record, reads go on, but changes
-  fail until `compact` has replaced the log.
+  and `compact` fail until it does, or until the log is removed.
 - The log is compacted when it passes three times the pages' size plus 1 MiB, but never while data
   is lost. If that fails or is cut short, it's tried again at the next multiple of that size.
 - Freed pages are reused, and the file of pages never shrinks. A free page that can't be rebuilt

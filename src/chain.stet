@@ -23,6 +23,7 @@ pub data Break { number: PageNumber, version: u64, position: Size, cause: Cause 
 
 pub table Cause | message: Str {
   unreadable    | "is missing or damaged"
+  refused       | "can't be read, as the disk refused"
   wrong_record  | "is for another page or version"
   no_image      | "should lead to an image, and doesn't"
   wrong_result  | "doesn't give the page that the index expects"

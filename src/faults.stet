@@ -35,7 +35,7 @@ pub fn inject(
   has_other_copy = if is_in_log {
     db.check(number) is :sound(_)
   } else {
-    db.chain_break(number) is none and db.check(number) is not :damaged(:ahead(_))
+    db.chain_break(number) is none and db.check(number) is not :damaged(:ahead(_) | :refused)
   }
 
   if not has_other_copy and not allows_loss { fail CannotInject.would_lose_page }

@@ -240,7 +240,7 @@ fn scan_unchecked(folder: Path, range: KeyRange) -> Outcome {
 fn scrub(folder: Path) -> Outcome {
   var db = store.open(folder)
   counts = db.scrub()
-  store.Scrubbed { sound, repaired, reimaged, lost, unwritten } = counts
+  store.Scrubbed { sound, repaired, reimaged, lost, unwritten, .. } = counts
   var summary = "pages: {sound} sound, {repaired} repaired, {reimaged} reimaged, {lost} lost"
   if unwritten > 0 { summary.add(", {unwritten} not written") }
   Outcome { output: concat([summary, "\n"]), exit_code: scrub_exit_code(counts) }
@@ -279,10 +279,15 @@ fn main() -> u8 {
         Loss(loss) => stop(exit_data_lost, "{loss}")
         Break(broken) => stop(exit_failed, "page {broken.number}'s chain is broken: {broken}")
         store.Refusal(refusal) => stop(
-          if refusal is :index_and_log_lost { exit_data_lost } else { exit_failed },
+          if refusal is :index_and_log_lost | :unread_at_open | :unread_in_salvage {
+            exit_data_lost
+          } else {
+            exit_failed
+          },
           refusal.message,
         )
         store.InTheWay(obstacles) => stop(exit_failed, "{obstacles}")
+        store.UnreadLog(problem) => stop(exit_failed, "{problem}")
         rows.BadRow(problem) => stop(exit_failed, "{problem}")
         NoSuchPage(missing) => stop(exit_failed, "there's no page {missing.number}")
         faults.CannotInject(problem) => stop(exit_failed, problem.message)

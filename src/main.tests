@@ -867,3 +867,14 @@ test "a store from before ids still opens, and is told from a newer one" with sc
     expect run_command("db scan") == refused(2, mismatch)
   })
 }
+
+test "if the disk won't read at all, salvage says so and gives up nothing" with scenarios {
+  with_catalog(() => {
+    files = all_files()
+    failures = List.filled_by(3, at => "error(Disk.read_at, {at + 1}, failed(other))")
+    salvaged = simulate(replay: failures.join(", "), () => run_command("db salvage"))
+    expect salvaged.exit_code == 3 and salvaged.stdout == ""
+    expect salvaged.stderr.ends_with("the disk wouldn't read, so nothing was given up\n")
+    expect all_files() == files
+  })
+}

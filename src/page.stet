@@ -29,9 +29,11 @@ pub data Page { number: PageNumber, version: u64, content: Content }
 // What identifies one version of one page.
 pub data Stamp { number: PageNumber, version: u64, content_size: u16, checksum: u64 }
 
-// Why a page failed its check.
+// Why a page failed its check. It's `unreadable` if the file ends before it does. If the disk has
+// `refused` to read it, it may well be sound.
 pub type Damage =
   | unreadable
+  | refused
   | corrupt
   | misplaced(found: PageNumber)
   | outdated(found: u64)
@@ -42,6 +44,7 @@ pub Damage is Shown {
   fn text(self) -> Text {
     match self {
       :unreadable => "it can't be read"
+      :refused => "it can't be read, as the disk refused"
       :corrupt => "its checksum is wrong"
       :misplaced(found) => "it holds page {found}"
       :outdated(found) => "it has a valid checksum, but is outdated at version {found}"

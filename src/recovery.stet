@@ -10,15 +10,33 @@ pub fn open_in(take folder: StoreFolder) -> Store {
   turn = folder.wait_for_turn()
   if not turn.has_store() { fail Refusal.not_a_store }
   log = log_file.open(turn.folder, turn.log)
-  header = log.header() catch io.Error { reason: :other, .. } { none }
-  saved = read_index(turn)
+  var is_header_refused = false, is_index_refused = false
+  header = log.header() catch io.Error { reason: :other, .. } {
+    is_header_refused = true
+    none
+  }
+
+  saved = read_index(turn) catch io.Error { reason: :other, .. } {
+    is_index_refused = true
+    none
+  }
+
   if saved is some(known) { refuse_other_store(known, header) }
-  index = starting_index(saved, header) else fail Refusal.index_and_log_lost
+  index = starting_index(saved, header) else {
+    fail if is_header_refused or is_index_refused {
+      Refusal.unread_at_open
+    } else {
+      Refusal.index_and_log_lost
+    }
+  }
+
   if header != index.header or log.size() < index.log_end { Operator.tell(:log_damaged) }
 
   pages = page_file.open(turn.folder, turn.pages)
   var store = Store { turn, pages, log, index }
-  if store.log.size() > store.index.log_end { store.recover(header, had_index: saved is not none) }
+  if store.log.size() > store.index.log_end {
+    store.recover(header, had_index: saved is not none, is_index_refused)
+  }
 
   // An empty catalog answers without reading a page, so no read would find one that's ahead.
   if store.page_count() == 0 and store.has_page_ahead() { fail Refusal.index_and_log_lost }
@@ -26,9 +44,7 @@ pub fn open_in(take folder: StoreFolder) -> Store {
 }
 
 fn read_index(turn: Turn) -> Index? {
-  saved = turn.folder.read(turn.index) catch io.Error { reason: :missing | :other, .. } {
-    return none
-  }
+  saved = turn.folder.read(turn.index) catch io.Error { reason: :missing, .. } { return none }
 
   page_index.decode(saved)
 }
@@ -52,22 +68,25 @@ fn starting_index(saved: Index?, header: Header?) -> Index? {
 
 // `open` goes by the index if the disk won't read the log's header. That log may be another store's
 // or of a later generation, which a change would spoil, so this has to rule those out first.
-fn Store.confirm_log(self) {
+pub fn Store.confirm_log(self) {
   header = @log.header() catch e {
     if @index.chains.any(entry => @record_at(entry.head) is not none) { return }
-    fail e
+    fail UnreadLog { cause: e }
   }
 
   refuse_other_store(@index, header)
   if header is some(found) and found.generation > @index.header.generation {
-    fail @turn.folder.error(@turn.log, :changed)
+    fail UnreadLog { cause: @turn.folder.error(@turn.log, :changed) }
   }
 }
 
-fn Store.recover(edit self, header: Header?, had_index: Bool) {
+fn Store.recover(edit self, header: Header?, had_index: Bool, is_index_refused: Bool) {
   is_rebuild = @index.log_end == 0
   (commits, touched) = @catch_up()
   has_tail = @index.log_end < @log.size()
+
+  // An index that won't read may be sound, and the log outdated or another store's.
+  if is_index_refused and (has_tail or not @matches_pages()) { fail Refusal.unread_at_open }
 
   // Damage in the log can look like an unfinished commit, but dropping it would lose saved work.
   if has_tail and not had_index { fail Refusal.index_and_log_lost }
@@ -130,12 +149,27 @@ fn Store.catch_up(edit self) -> (Int, Set<PageNumber>) {
   (commits, touched)
 }
 
-fn Store.has_page_ahead(self) -> Bool { @first_page_ahead() is not none }
+// Whether the file of pages has just what the index expects.
+fn Store.matches_pages(self) -> Bool {
+  for number in 0..@page_count() {
+    if @check(number) is :damaged(_) { return false }
+  }
+
+  @pages.count() == @page_count()
+}
+
+fn Store.has_page_ahead(self) -> Bool { @first_page_ahead(skips_refused: true) is not none }
 
 // Looks for a page on disk that shows a commit which the index doesn't have.
-pub fn Store.first_page_ahead(self) -> Loss? {
+pub fn Store.first_page_ahead(self, skips_refused: Bool) -> Loss? {
+  claim if succeeds and not skips_refused { PageFile.read never failed }
+
   for number in 0..@pages.count() {
-    bytes = @pages.read(number) catch io.Error { reason: :other, .. } { continue }
+    bytes = @pages.read(number) catch e {
+      if skips_refused and e.reason is :other { continue }
+      fail e
+    }
+
     found = page.decode(bytes) else continue
     if @index.chains.get(found.number) is some(entry) and found.version <= entry.stamp.version {
       continue

@@ -7,7 +7,7 @@ import ./gaps
 import ./guesses
 import ./key_ranges { KeyRange }
 import ./page { PageNumber }
-import ./store { Scrubbed, Store }
+import ./store { Refusal, Scrubbed, Store, UnreadLog }
 import ./survey
 
 // Returns the counts of the scrub that it ends with.
@@ -15,24 +15,36 @@ pub fn run(edit db: Store) -> Scrubbed {
   claim never uses files except [files.read, Store.read, Store.scrub, Store.commit]
   claim Store.commit.calls.size <= 1
   claim before Store.commit(_, _, _) {
-    Store.first_page_ahead returned none and gaps.write returned _
+    Store.first_page_ahead(_, skips_refused: false) returned none and gaps.write returned _
   }
 
-  if db.first_page_ahead() is some(loss) { fail loss }
+  counts = scrub_and_give_up(edit db) catch UnreadLog(_) { fail Refusal.unread_in_salvage }
 
-  // A page has to be found lost both before and after the scrub, in case the disk only faltered.
+  // This replaces the damaged log, which couldn't stand in for a lost index.
+  if counts.lost > 0 { db.scrub() } else { counts }
+}
+
+// Returns the counts from before anything was given up.
+fn scrub_and_give_up(edit db: Store) -> Scrubbed {
+  db.confirm_log()
+  if db.first_page_ahead(skips_refused: true) is some(loss) { fail loss }
+
+  // A page has to be found lost both before and after the scrub, in case the disk only misread it.
   var lost = Set<PageNumber>()
   for number in 0..db.page_count() {
     if db.is_lost(number) { lost.add(number) }
   }
 
   counts = db.scrub()
+  if counts.unread > 0 { fail Refusal.unread_in_salvage }
   if counts.lost == 0 { return counts }
+
+  // A page that won't read needn't stop a scrub, but nothing is given up until all have been seen.
+  ahead = db.first_page_ahead(skips_refused: false) catch _ { fail Refusal.unread_in_salvage }
+  if ahead is some(loss) { fail loss }
   lost.retain(number => db.is_lost(number))
   if not lost.is_empty() { give_up(edit db, lost) }
-
-  // This replaces the damaged log, which couldn't stand in for a lost index.
-  db.scrub()
+  counts
 }
 
 // The new tree and its gaps are saved in one commit, so that no crash leaves one without the other.

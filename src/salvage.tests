@@ -366,3 +366,34 @@ test "however reads fail, no command destroys a row if a file is another store's
   var rng = random.new(seed)
   check_failing_reads(outdated: "", swapped: each("log", "index"), edit rng)
 }
+
+test "wherever reads start to fail, salvage gives up just the lost page, or blames the disk" {
+  set_time_limit(120s)
+  (names, count) = (each("pages", "log", "pages log"), each(2, 7, 1_000_000))
+  var db = new_store()
+  catalog.apply(edit db, [u8('a'), 'b', 'c'].map(key => {
+    Edit { key: [key], value: List.filled(2500, key) }
+  }))
+
+  // Only its chain has a's page, and b's is lost.
+  lose_page(db, 2)
+  _ = take db
+  Fs.files["db/pages"][page.size] ^= 1
+  files = copy Fs.files
+
+  for first in 0..80 {
+    Fs.files = files
+    db = store.open("db")
+    problem = with Disk = FalteringDisk(names, first, first + count) {
+      _ = run(edit db)
+      ""
+    } catch e {
+      if e is Refusal(refusal) { "{refusal.message}" } else { "{e}" }
+    }
+
+    if gaps.read(db).is_empty() { expect problem.contains("the disk wouldn't read") }
+    expect gaps.read(db) is [] | [KeyRange { from: ['b'], to: some(['c']) }]
+    expect catalog.get(db, "a") is not none and catalog.get(db, "c") is not none
+    _ = take db
+  }
+}

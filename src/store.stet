@@ -16,6 +16,8 @@ pub table Refusal    | message: Str {
   not_a_store        | "there's no store there"
   different_stores   | "the log and the index are from different stores"
   index_and_log_lost | "the index is damaged or outdated, and the log is too damaged to rebuild it"
+  unread_at_open     | "the disk wouldn't read the index or the log's header, so the store can't open"
+  unread_in_salvage  | "the disk wouldn't read, so nothing was given up"
 }
 
 // A folder has no store, but has something else under these of a store's names.
@@ -26,6 +28,13 @@ pub InTheWay is Shown {
     listed = @names.map(name => "'{name}'").join(" and ")
     "{listed} {if @names.size == 1 { "is" } else { "are" }} in the way of a new store"
   }
+}
+
+// The log wasn't changed, since the disk wouldn't read enough of it to show whose it is.
+pub data UnreadLog { cause: io.Error }
+
+pub UnreadLog is Shown {
+  fn text(self) -> Text { @cause.unquoted() }
 }
 
 // Other runs wait until it's dropped.
@@ -63,9 +72,9 @@ pub fn Store.check(self, number: PageNumber) -> Verdict {
     result == page.check(bytes, @index.chains[number].stamp)
   }
 
-  claim not PageFile.read failed _ or result == :damaged(:unreadable)
+  claim not PageFile.read failed _ or result == :damaged(:refused)
 
-  bytes = @pages.read(number) catch _ { return :damaged(:unreadable) }
+  bytes = @pages.read(number) catch _ { return :damaged(:refused) }
   page.check(bytes, @index.chains[number].stamp)
 }
 
@@ -120,7 +129,13 @@ fn Store.repair(self, number: PageNumber, damage: Damage) -> Repaired fails Loss
   }
 
   claim if fails { PageFile.write never called }
-  claim if succeeds { PageFile.write called }
+
+  // A page that the disk won't read may be ahead. Just such a page is left as it is.
+  claim if succeeds {
+    PageFile.write called or Store.check returned :damaged(:refused)
+  }
+
+  claim before PageFile.write(_, _, _) { damage is not :refused or PageFile.read returned _ }
 
   // What goes back on disk is the lost page, byte for byte.
   claim before PageFile.write(_, at, bytes) {
@@ -133,8 +148,17 @@ fn Store.repair(self, number: PageNumber, damage: Damage) -> Repaired fails Loss
 
   if damage is :ahead(found) { fail Loss.ahead_of_log(number, found) }
   rebuilt = @rebuild(number) catch broken { fail Loss.broken_chain(damage, broken) }
+
+  // The log has just been read, so a disk that only faltered will read the page now.
+  latest: Verdict = if damage is :refused { @check(number) } else { :damaged(damage) }
+  if latest is :damaged(:ahead(found)) { fail Loss.ahead_of_log(number, found) }
   changes = @index.chains[number].length
   Operator.tell(:repaired(Repair { number, damage, version: rebuilt.version, changes }))
+  if latest is :damaged(:refused) {
+    Operator.tell(:left_unread(number))
+    return Repaired { rebuilt, is_written: false }
+  }
+
   is_written = @write_pages([rebuilt])
   Repaired { rebuilt, is_written }
 }
@@ -147,7 +171,16 @@ pub fn Store.rebuild(self, number: PageNumber) -> Page fails Break {
     }
   }
 
-  rebuilt = @index.chains[number].rebuild(position => @record_at(position))
+  var is_refused = false
+  rebuilt = @index.chains[number].rebuild(position => {
+    @log.record_at(@index.header, position) catch _ {
+      is_refused = true
+      none
+    }
+  }) catch broken {
+    fail if is_refused { Break { ..broken, cause: :refused } } else { broken }
+  }
+
   prove every past: Past {
     if @has_intact(past.links) { chain.are_intact(past.links) }
   }
@@ -209,12 +242,12 @@ pub fn Store.may_keep_failed_commit(self) -> Bool {
 
 // A page that's empty, new or given up isn't rebuilt, so it can be used even if it's lost. But if
 // it's ahead of the index, it holds saved data that nothing else has.
-fn Store.content_to_replace(self, number: PageNumber, is_given_up: Bool) -> Content fails Loss {
+fn Store.content_to_replace(self, number: PageNumber, is_given_up: Bool) -> Content {
   if number < @page_count() and not @is_empty_page(number) and not is_given_up {
     return @read(number).content
   }
 
-  bytes = @pages.read(number) catch _ { return [] }
+  bytes = @pages.read(number) catch _ { @read_again(number) }
   known_version = @index.chains.get(number)?.stamp.version else 0
   if page.decode(bytes) is some(found)
       and found.number == number
@@ -223,6 +256,17 @@ fn Store.content_to_replace(self, number: PageNumber, is_given_up: Bool) -> Cont
   }
 
   []
+}
+
+// Tries a refused page once more, when the disk has shown that it works. Returns no bytes if it's
+// still refused, since one bad page mustn't stop a change. But only a commit that the index lacks
+// can have put a page past the index's last.
+fn Store.read_again(self, number: PageNumber) -> List<u8> {
+  @confirm_log()
+  @pages.read(number) catch e {
+    if @page_count() <= number < @pages.count() { fail e }
+    []
+  }
 }
 
 // A broken chain is never extended, since a crash while the page is written would then lose it.

@@ -55,7 +55,7 @@ test "a page that the disk won't read is rebuilt" {
   db = two_pages()
   Disk.read_at.answer_next(:failed(:other))
   expect read_text(db, 1) == "other"
-  expect Operator.events is [:repaired(Repair { damage: :unreadable, .. })]
+  expect Operator.events is [:repaired(Repair { damage: :refused, .. })]
 }
 
 test "a rebuilt page is served even if it can't be written back" {
@@ -396,7 +396,7 @@ test "a write doesn't spoil a compacted log whose header it couldn't read" {
 
   Disk.read_at.answer_next(:failed(:other))
   db = open("db")
-  write_text(edit db, 1, "later") catch io.Error(_) {}
+  write_text(edit db, 1, "later") catch UnreadLog(_) {}
   _ = take db
   expect read_text(open("db"), 0) == "one two three"
 }
@@ -406,7 +406,7 @@ test "without the log's header, a write goes ahead only if a record shows whose 
   after = Page { number: 2, version: 1, content: ['x'] }
   records = [chain.image_record(after, none)]
   for _ in 0..3 { Disk.read_at.answer_next(:failed(:other)) }  // The header, and both chains.
-  expect db.save(records, [after]) fails io.Error { reason: :other, .. }
+  expect db.save(records, [after]) fails UnreadLog { cause: io.Error { reason: :other, .. } }
 
   for _ in 0..2 { Disk.read_at.answer_next(:failed(:other)) }
   expect db.save(records, [after])
@@ -558,4 +558,38 @@ test "a store's file may be a link to another place in its folder, even once tha
   _ = take db
   expect read_text(open("db"), 0) == "newest" and Fs.files.has("db/fast/{name}")
   expect io.stat_no_follow("db/{name}")?.kind == :link
+}
+
+test "a page that still won't read is served from its chain, and only a change writes over it" {
+  var db = two_pages()
+  Fs.files["db/pages"][30] ^= 1
+  damaged = copy Fs.files["db/pages"]
+  with Disk = helpers.FalteringDisk("pages", 0, 1000) {
+    expect read_text(db, 0) == "one two three"
+    expect Operator.events is [:repaired(Repair { damage: :refused, .. }), :left_unread(0)]
+    expect db.scrub() == Scrubbed { unwritten: 2, unread: 2 }
+    expect Fs.files["db/pages"] == damaged
+    write_text(edit db, 0, "newest")
+    write_text(edit db, 2, "new")
+  }
+
+  expect db.scrub() == Scrubbed { sound: 3 }
+}
+
+test "a free or a new page that's ahead isn't written over because a read of it fails" {
+  (number, failures) = each((u32(1), 1), (2, 1), (2, 1000))
+  var db = two_pages()
+  write_text(edit db, 1, "")
+  stale = copy Fs.files
+  write_text(edit db, number, "saved")
+  _ = take db
+
+  for name in ["db/index", "db/log"] { Fs.files[name] = stale[name] }
+  files = copy Fs.files
+  db = open("db")
+  with Disk = helpers.FalteringDisk("pages", 0, failures) {
+    expect write_text(edit db, number, "later") fails
+  }
+
+  expect Fs.files == files
 }

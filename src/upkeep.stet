@@ -15,6 +15,7 @@ pub fn Store.compact(edit self) {
         == (old @index).chains[record.stamp.number].stamp
   }
 
+  @confirm_log()
   var index = Index(Header { ..@index.header, generation: @index.header.generation + 1 })
   var batch = Batch.for_new_log(index.header)
   @turn.folder.save_with(@turn.log, add => {
@@ -54,13 +55,15 @@ fn Store.compact_if_due(edit self, earlier_log_end: Size) {
 }
 
 // Counts of pages. One that's `reimaged` was sound or free, but its chain was broken. One that's
-// `unwritten` is safe in the log, but couldn't be written to the file of pages.
+// `unwritten` is safe in the log, but couldn't be written to the file of pages. Of those and the
+// `lost`, the `unread` are only so because the disk refused a read.
 pub data Scrubbed {
   sound: Int = 0,
   repaired: Int = 0,
   reimaged: Int = 0,
   lost: Int = 0,
   unwritten: Int = 0,
+  unread: Int = 0,
 }
 
 // Checks every page and every chain, and mends each from the other. Reading a sound page doesn't
@@ -80,14 +83,23 @@ pub fn Store.scrub(edit self) -> Scrubbed {
           blank = @stand_in(number, loss) catch _ {
             Operator.tell(:lost(loss))
             counts.lost += 1
+            if loss.is_unread() { counts.unread += 1 }
             continue
           }
 
-          reimaged.push(blank)
+          if damage is :refused {
+            Operator.tell(:left_unread(number))
+            counts.unwritten += 1
+            counts.unread += 1
+          } else {
+            reimaged.push(blank)
+          }
+
           continue
         }
 
         if repaired.is_written { counts.repaired += 1 } else { counts.unwritten += 1 }
+        if damage is :refused and not repaired.is_written { counts.unread += 1 }
       }
     }
   }
@@ -115,14 +127,17 @@ pub fn Store.chain_break(self, number: PageNumber) -> Break? {
   none
 }
 
-// Whether the page is neither sound nor can be rebuilt.
+// Whether the page is neither sound nor can be rebuilt. It fails if the disk won't let it tell.
 pub fn Store.is_lost(self, number: PageNumber) -> Bool {
   // No page is found lost on the word of a read that failed.
   claim if succeeds and result {
     PageFile.read never failed and LogFile.record_at never failed
   }
 
-  @check(number) is :damaged(_) and @chain_break(number) is not none
+  :damaged(damage) = @check(number) else return false
+  broken = @chain_break(number) else return false
+  if Loss.broken_chain(damage, broken).is_unread() { fail Refusal.unread_in_salvage }
+  true
 }
 
 fn Store.is_log_whole(self) -> Bool {
