@@ -593,3 +593,23 @@ test "a free or a new page that's ahead isn't written over because a read of it 
 
   expect Fs.files == files
 }
+
+fn sync_count() -> Int { Disk.sync.calls.size + Disk.sync_yielding.calls.size }
+
+test "recovering a killed commit, or scrubbing, takes a few syncs and reports each repair" {
+  var db = new_store()
+  index = copy Fs.files["db/index"]
+  db.commit(Map.of_pairs(List.filled_by(100, at => (u32(at), copy "page {at}".bytes))))
+  _ = take db
+  healthy = replace(edit Fs.files["db/pages"], [])
+  if each(true, false) { Fs.files["db/index"] = index }
+
+  earlier_syncs = sync_count()
+  db = open("db")
+  _ = db.scrub()
+  expect sync_count() - earlier_syncs < 20
+  expect Operator.events.count(event => event is :repaired(_)) == 100
+  _ = take db
+  Disk.restart(0)
+  expect Fs.files["db/pages"] == healthy
+}
