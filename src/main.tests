@@ -878,3 +878,49 @@ test "if the disk won't read at all, salvage says so and gives up nothing" with 
     expect all_files() == files
   })
 }
+
+// Leaves a store whose pages were never written. If the load `is_killed`, nor was its index.
+fn load_without_pages(folder: Str, rows: Str, is_killed: Bool) {
+  expect run_command("{folder} init") == CommandResult {}
+  index = file("index", folder)
+  expect run_command("{folder} load", input: rows) == CommandResult {}
+  write_file("{folder}/pages", "")
+  if is_killed { write_file("{folder}/index", index) }
+}
+
+test "no command syncs more often for having more rows to repair" with scenarios {
+  set_time_limit(120s)
+  (command, is_killed) = (each(every_command), each(true, false))
+  scenarios.run(main, autostart: false, () => {
+    syncs = [4, 40].map(row_count => {
+      (folder, rows) = ("db{row_count}", long_rows(List.filled_by(row_count, id => "M{30 + id}")))
+      load_without_pages(folder, rows, is_killed)
+      earlier = Disk.sync_yielding.calls.size
+      outcome = run_command("{folder} {command}", input: rows)
+      count = Disk.sync_yielding.calls.size - earlier
+
+      // Each page's repair is reported once, by this command or the scrub, and it lasts.
+      scenarios.power_loss()
+      reports = outcome.stderr + run_command("{folder} scrub").stderr
+      if not outcome.stderr.contains("injected") {
+        expect reports.count("repaired page") == row_count + 1
+      }
+
+      count
+    })
+
+    expect syncs[1] == syncs[0]
+  })
+}
+
+test "whatever fails while many pages are repaired, nothing is lost" with scenarios {
+  (command, is_killed) = each(("get M31", true), ("scrub", false), ("scan", false))
+  left_out = each(sim.FaultKind.power_loss, :error)  // The test of a failing append says why.
+  scenarios.run(main, autostart: false, () => {
+    load_without_pages("db", large_rows, is_killed)
+    _ = simulate(except: [left_out], () => run_command("db {command}"))
+    expect answer("scan") == (0, large_rows)
+    scenarios.power_loss()
+    expect answer("scan") == (0, large_rows) and answer("scrub").0 == 0
+  })
+}
