@@ -43,6 +43,9 @@
   fail with 2 if the folder is switched before its turn.
 - Each repair is printed as it happens, so a slow reader of standard error, as in
   `drill 2>&1 | less`, holds up other commands.
+- Recovery, `scrub`, `salvage`, `compact`, `scan` and `load` sync all of their repairs at once, so
+  those take about as long as loading the rows. If a crash comes first, they're made and reported
+  again. Other commands need few pages, and sync each repair.
 - A change is saved once the log has it. If writing its pages or the index then fails, that's
   reported, and the command still succeeds. A command that's killed may have saved its change.
 - A commit that fails is cut off the log. If the disk refuses that too, or the power goes before the

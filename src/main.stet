@@ -145,7 +145,7 @@ fn load(folder: Path) -> Outcome {
   chosen = store_folder.open(folder)
   edits = rows.parse(io.read_stdin())
   var db = store.open_in(chosen)
-  catalog.apply(edit db, edits)
+  _ = db.with_one_sync(opened => catalog.apply(edit opened, edits))
   Outcome {}
 }
 
@@ -217,9 +217,11 @@ fn scan(folder: Path, range: KeyRange) -> Outcome {
     }
   }
 
-  db = store.open(folder)
-  var output = List<u8>()
-  losses = catalog.scan(db, range, entry => output.extend(rows.line_of(entry)))
+  var db = store.open(folder), output = List<u8>(), losses = List<Loss>()
+  _ = db.with_one_sync(opened => {
+    losses = catalog.scan(opened, range, entry => output.extend(rows.line_of(entry)))
+  })
+
   crossed = gaps.read(db).filter(gap => gap.overlaps(range))
   _ = take db
 

@@ -115,9 +115,11 @@ fn Store.recover(edit self, header: Header?, had_index: Bool, is_index_refused: 
     Operator.tell(:index_caught_up(commits))
   }
 
-  for number in touched {
-    _ = @read(number) catch loss { Operator.tell(:lost(loss)) }
-  }
+  _ = @with_one_sync(
+    db => for number in touched {
+      _ = db.read(number) catch loss { Operator.tell(:lost(loss)) }
+    }
+  )
 
   @save_index()
 }

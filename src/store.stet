@@ -43,6 +43,7 @@ pub type Store {
   pub readonly pages: PageFile,
   log: LogFile,
   pub readonly index: Index,
+  defers_syncs: Bool = false,  // It's set only within `with_one_sync`.
 }
 
 pub fn create(path: Path, chain_limit: Limit) {
@@ -108,6 +109,8 @@ pub fn Store.read(self, number: PageNumber) -> Page fails Loss {
   claim before PageFile.read(_, wanted) { wanted == number }
   claim LogFile.record_at.calls.size <= @index.header.chain_limit + 1
 
+  claim @defers_syncs or are_pages_synced_or_reported()
+
   // No damage is passed over in silence.
   claim fails
     or Store.check returned :sound(_)
@@ -159,8 +162,25 @@ fn Store.repair(self, number: PageNumber, damage: Damage) -> Repaired fails Loss
     return Repaired { rebuilt, is_written: false }
   }
 
-  is_written = @write_pages([rebuilt])
+  is_written = @write_pages([rebuilt], syncs: not @defers_syncs)
   Repaired { rebuilt, is_written }
+}
+
+// Runs work that may repair many pages, and then syncs them all at once. Returns whether that
+// succeeded. A crash before then loses nothing, since the log can rebuild them again.
+pub fn Store.with_one_sync<E>(edit self, work: fn(edit Store) fails E) -> Bool {
+  @defers_syncs = true
+  work(edit self) catch e {
+    _ = @end_deferring()
+    fail e
+  }
+
+  @end_deferring()
+}
+
+fn Store.end_deferring(edit self) -> Bool {
+  @defers_syncs = false
+  @write_pages([], syncs: true)
 }
 
 // Rebuilds the page from the log, and writes nothing.
@@ -292,6 +312,8 @@ fn Store.save(edit self, records: [Record], changed: [Page]) -> Bool {
   claim before PageFile.write(_, _, _) { is_log_synced() }
   claim before io.Folder.save(_, _, _, _, _) { is_log_synced() }
 
+  claim if succeeds { are_pages_synced_or_reported() }
+
   // A commit that's acknowledged is in the log, with all of its records and then its mark.
   claim if succeeds and not records.is_empty() { is_log_synced() }
   claim before Batch.end_commit(_) {
@@ -314,20 +336,24 @@ fn Store.save(edit self, records: [Record], changed: [Page]) -> Bool {
   }
 
   @index.log_end = batch.end
-  are_written = @write_pages(changed)
+  are_written = @write_pages(changed, syncs: true)
   @save_index()
   are_written
 }
 
+spec fn are_pages_synced_or_reported() -> Bool {
+  (any Operator.tell(event) returned _ { event is :write_deferred(_) })
+    or after PageFile.write(_, _, _) returned _ { io.File.sync returned _ }
+}
+
 // This and `save_index` only write what the log already has, so their failure isn't the request's.
 // It returns false then, and a page that wasn't written is rebuilt when it's next read.
-fn Store.write_pages(self, changed: [Page]) -> Bool {
-  claim (any Operator.tell(event) returned _ { event is :write_deferred(_) })
-    or after PageFile.write(_, _, _) returned _ { io.File.sync returned _ }
+fn Store.write_pages(self, changed: [Page], syncs: Bool) -> Bool {
+  claim if syncs { are_pages_synced_or_reported() }
 
   {
     for each in changed { @pages.write(each.number, each.encode()) }
-    @pages.sync()
+    if syncs { @pages.sync() }
     true
   } catch e {
     Operator.tell(:write_deferred(e.unquoted()))

@@ -18,9 +18,9 @@ pub fn Store.compact(edit self) {
   @confirm_log()
   var index = Index(Header { ..@index.header, generation: @index.header.generation + 1 })
   var batch = Batch.for_new_log(index.header)
-  @turn.folder.save_with(@turn.log, add => {
-    for number in 0..@page_count() {
-      current = @read(number) catch loss { @stand_in(number, loss) }
+  _ = @with_one_sync(db => db.turn.folder.save_with(db.turn.log, add => {
+    for number in 0..db.page_count() {
+      current = db.read(number) catch loss { db.stand_in(number, loss) }
       link = batch.add_record(chain.image_record(current, none))
       if not index.add(link) { panic("a new index takes each page's image in turn") }
       add(batch.drain())
@@ -28,7 +28,7 @@ pub fn Store.compact(edit self) {
 
     batch.end_commit()
     add(batch.drain())
-  })
+  }))
 
   // After a crash here, the saved index is a generation behind, and so `open` rebuilds it.
   index.log_end = batch.end
@@ -70,39 +70,13 @@ pub data Scrubbed {
 // look at its chain, so this is what finds a quiet page's broken chain before it's needed.
 pub fn Store.scrub(edit self) -> Scrubbed {
   var counts = Scrubbed {}, reimaged = List<Page>()
-  for number in 0..@page_count() {
-    match @check(number) {
-      :sound(current) => if @chain_break(number) is some(broken) {
-        Operator.tell(:chain_broken(broken))
-        reimaged.push(current)
-      } else {
-        counts.sound += 1
-      }
-      :damaged(damage) => {
-        repaired = @repair(number, damage) catch loss {
-          blank = @stand_in(number, loss) catch _ {
-            Operator.tell(:lost(loss))
-            counts.lost += 1
-            if loss.is_unread() { counts.unread += 1 }
-            continue
-          }
-
-          if damage is :refused {
-            Operator.tell(:left_unread(number))
-            counts.unwritten += 1
-            counts.unread += 1
-          } else {
-            reimaged.push(blank)
-          }
-
-          continue
-        }
-
-        if repaired.is_written { counts.repaired += 1 } else { counts.unwritten += 1 }
-        if damage is :refused and not repaired.is_written { counts.unread += 1 }
-      }
+  is_synced = @with_one_sync(
+    db => for number in 0..db.page_count() {
+      if db.scrub_page(number, edit counts) is some(image) { reimaged.push(image) }
     }
-  }
+  )
+
+  if not is_synced { counts.unwritten += replace(edit counts.repaired, 0) }
 
   for edit each in reimaged { each.version += 1 }
   images = reimaged.map(after => chain.image_record(after, @index.chains[after.number].head))
@@ -119,6 +93,39 @@ pub fn Store.scrub(edit self) -> Scrubbed {
   }
 
   counts
+}
+
+// Counts the page, or else returns it because it needs a fresh image.
+fn Store.scrub_page(self, number: PageNumber, edit counts: Scrubbed) -> Page? {
+  damage = match @check(number) {
+    :damaged(found) => found
+    :sound(current) => {
+      if @chain_break(number) is some(broken) {
+        Operator.tell(:chain_broken(broken))
+        return current
+      }
+
+      counts.sound += 1
+      return none
+    }
+  }
+
+  is_written = (@repair(number, damage).is_written) catch loss {
+    blank = @stand_in(number, loss) catch _ {
+      Operator.tell(:lost(loss))
+      counts.lost += 1
+      if loss.is_unread() { counts.unread += 1 }
+      return none
+    }
+
+    if damage is not :refused { return blank }
+    Operator.tell(:left_unread(number))
+    false
+  }
+
+  if is_written { counts.repaired += 1 } else { counts.unwritten += 1 }
+  if damage is :refused and not is_written { counts.unread += 1 }
+  none
 }
 
 // Returns why the page couldn't be rebuilt, if it couldn't.
