@@ -45,7 +45,6 @@ pub fn open_in(take folder: StoreFolder) -> Store {
 
 fn read_index(turn: Turn) -> Index? {
   saved = turn.folder.read(turn.index) catch io.Error { reason: :missing, .. } { return none }
-
   page_index.decode(saved)
 }
 

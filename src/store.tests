@@ -401,6 +401,23 @@ test "a write doesn't spoil a compacted log whose header it couldn't read" {
   expect read_text(open("db"), 0) == "one two three"
 }
 
+test "a log that won't read isn't compacted away, since it may have later commits" {
+  var db = two_pages()
+  stale = copy Fs.files
+  write_text(edit db, 0, "newest")
+  db.compact()
+  _ = take db
+  for name in ["db/index", "db/pages"] { Fs.files[name] = stale[name] }
+
+  with Disk = helpers.FalteringDisk("log", 0, each(1, 1000)) {
+    db = open("db")
+    expect db.compact() fails UnreadLog { .. }
+    _ = take db
+  }
+
+  expect read_text(open("db"), 0) == "newest"
+}
+
 test "without the log's header, a write goes ahead only if a record shows whose log it is" {
   var db = two_pages()
   after = Page { number: 2, version: 1, content: ['x'] }
