@@ -45,7 +45,7 @@
   `drill 2>&1 | less`, holds up other commands.
 - Recovery, `scrub`, `salvage`, `compact`, `scan` and `load` sync all of their repairs at once, so
   those take about as long as loading the rows. If a crash comes first, they're made and reported
-  again. Other commands need few pages, and sync each repair.
+  again. Other commands, such as `get`, sync each repair outside recovery.
 - A change is saved once the log has it. If writing its pages or the index then fails, that's
   reported, and the command still succeeds. A command that's killed may have saved its change.
 - A commit that fails is cut off the log. If the disk refuses that too, or the power goes before the

@@ -1,4 +1,5 @@
 # Reviews
+Bugs 1, 3, 4, 5 and 6 below have since been fixed. Bug 2 stands.
 
 ## 2027-01-08, after `append` was added
 Two bugs were found. The first can lose a whole store.
