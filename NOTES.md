@@ -1,13 +1,5 @@
 # Notes
 
-## Open questions
-- **May a change write over a page that the disk won't read?** If the index and the log have both
-  been put back to older copies, that page may have newer rows, which `scan --unchecked` would print
-  once the disk works. Nothing can show that. Rule 4 outranks rule 14 there, so a change to the page
-  goes ahead after a second try at reading it.
-- **Should `scrub` write over such a page?** That often heals a bad sector, and it used to. Rule 14
-  now forbids it, so the page is served from its chain until it's next changed.
-
 ## Rules that must always hold
 1. I'm never given data from a damaged page, or from an old one whose checksum is valid. The only
    exception is `scan --unchecked`, which may give me an old page's data, and warns me of that.
@@ -28,7 +20,8 @@
     README.md gives under "A file from another store".
 13. A command other than `init` never changes a folder that holds no store.
 14. However reads fail, no command destroys a row that I could read once the disk works again. The
-    first open question has the one exception.
+    one exception is that a change may write over a page that the disk keeps refusing, as rule 4
+    needs. That loses rows only if the index and the log were both put back to older copies.
 
 ## Other rules
 - Keys and values may have any size, and keys sort by their bytes. Neither can contain a line feed,
@@ -54,7 +47,6 @@
 - If recovery finds commits whose pages weren't written, it first copies the whole log, in case
   their sync had failed. If it can't, as on a full disk, it says so and goes on, and a power cut may
   then break those pages' chains.
-- A page that the disk won't read is rebuilt and tried again, and is only written back if it reads.
 - A scrub that can't or won't write a page counts it as "not written", and exits with 2.
 - An index that the disk won't read is rebuilt only if the log ends in a whole commit and every page
   agrees with it. Otherwise the store refuses to open, with 3.
