@@ -202,16 +202,16 @@ fn drawn_history(edit model: Model, edit rng: random.Rng) -> List<Files> {
   snapshots
 }
 
-// Returns how many requests were refused. A scan has to leave out just the keys that a get refuses.
-fn expect_right_or_refused(db: Store, model: Model) -> Int {
+// Returns how many requests failed. A scan has to leave out just the keys for which a get fails.
+fn expect_right_or_failed(db: Store, model: Model) -> Int {
   // The repairs come first, since one can give a page that was cut short its padding back.
   _ = scan(db, KeyRange {}, entry => { expect model.get(entry.key) == entry.value })
 
-  var readable = List<Entry>(), refused = 0
+  var readable = List<Entry>(), failures = 0
   for id in 0..key_count {
     key = key_of(id)
     found = get(db, key) catch Loss(_) {
-      refused += 1
+      failures += 1
       continue
     }
 
@@ -221,25 +221,25 @@ fn expect_right_or_refused(db: Store, model: Model) -> Int {
 
   var listed = List<Entry>()
   losses = scan(db, KeyRange {}, entry => listed.push(entry))
-  expect listed == readable and losses.is_empty() == (refused == 0)
-  refused
+  expect listed == readable and losses.is_empty() == (failures == 0)
+  failures
 }
 
 // Opens the store, writes and does some upkeep, and checks the answers in between. Returns how many
-// requests were refused.
+// requests failed.
 fn carry_on(edit model: Model, edit rng: random.Rng) -> Int {
   var db = store.open("db") catch :index_and_log_lost { return 1 }
-  var refused = expect_right_or_refused(db, model)
+  var failures = expect_right_or_failed(db, model)
   for _ in 0..2 {
-    apply_to_both(edit db, edit model, drawn_edit(edit rng)) catch Loss(_) { refused += 1 }
+    apply_to_both(edit db, edit model, drawn_edit(edit rng)) catch Loss(_) { failures += 1 }
   }
 
-  if rng.chance(0.3) { refused += db.scrub().lost }
+  if rng.chance(0.3) { failures += db.scrub().lost }
   if rng.chance(0.3) {
-    db.compact() catch Loss(_) { refused += 1 }
+    db.compact() catch Loss(_) { failures += 1 }
   }
 
-  refused + expect_right_or_refused(db, model)
+  failures + expect_right_or_failed(db, model)
 }
 
 test "each answer is right or is refused, whichever two files are damaged" (seed: u32) {
@@ -264,8 +264,8 @@ test "each answer is right or is refused, whichever two files are damaged" (seed
 
     var model = copy saved
     for _ in 0..2 {
-      refused = carry_on(edit model, edit rng)
-      if spared == "db/log" { expect refused == 0 }
+      failures = carry_on(edit model, edit rng)
+      if spared == "db/log" { expect failures == 0 }
     }
   }
 }
@@ -318,7 +318,7 @@ test "upkeep finds data lost just when a scan does, whichever pages are destroye
   if rng.chance(0.5) { expect (db.scrub().lost == 0) == is_whole }
   if is_whole { db.compact() } else { expect db.compact() fails Loss.broken_chain(_, _) }
   expect (db.scrub().lost == 0) == is_whole
-  expect (expect_right_or_refused(db, model) == 0) == is_whole
+  expect (expect_right_or_failed(db, model) == 0) == is_whole
 }
 
 fn entries_of(model: Model) -> List<Entry> {

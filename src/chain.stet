@@ -22,7 +22,7 @@ pub data Chain { stamp: Stamp, head: Size, length: u32 }
 pub data Break { number: PageNumber, version: u64, position: Size, cause: Cause }
 
 pub table Cause | message: Str {
-  unreadable    | "is missing or damaged"
+  no_record     | "is missing or damaged"
   refused       | "can't be read, as the disk refused"
   wrong_record  | "is for another page or version"
   no_image      | "should lead to an image, and doesn't"
@@ -138,7 +138,7 @@ pub fn Chain.follow(self, fetch: fn(Size) -> Record?) -> List<Link> fails Break 
       }
     }
 
-    here = Break { number: @stamp.number, version, position, cause: :unreadable }
+    here = Break { number: @stamp.number, version, position, cause: :no_record }
     record = fetch_at(position, fetch) else fail here
     if record.stamp.number != @stamp.number or record.stamp.version != version {
       fail Break { ..here, cause: :wrong_record }

@@ -38,7 +38,7 @@ test "a rebuild needs nothing from before the last image" {
 test "a link to nothing, to another version or to itself is reported" {
   var history = three_changes(9)
   history.records[3].previous = 40
-  expect history.rebuild() fails Break { number: 5, version: 3, position: 40, cause: :unreadable }
+  expect history.rebuild() fails Break { number: 5, version: 3, position: 40, cause: :no_record }
   history.records[3].previous = each(1, 3)
   expect history.rebuild() fails Break { version: 3, cause: :wrong_record, .. }
 }

@@ -10,14 +10,14 @@ pub data Repair { number: PageNumber, damage: Damage, version: u64, changes: u32
 pub type Loss = broken_chain(Damage, Break) | ahead_of_log(number: PageNumber, found: u64)
 
 // Whether the page may turn out not to be lost, once the disk works again.
-pub fn Loss.is_unread(self) -> Bool {
+pub fn Loss.is_refused(self) -> Bool {
   self is :broken_chain(damage, broken) and (damage is :refused or broken.cause is :refused)
 }
 
 pub Loss is Shown {
   fn text(self) -> Text {
     match self {
-      :broken_chain(_, broken) if @is_unread() =>
+      :broken_chain(_, broken) if @is_refused() =>
         "page {broken.number} may be lost, but the disk wouldn't read it or its chain"
       :broken_chain(damage, broken) =>
         "page {broken.number} is lost: {damage}, and its chain is broken: {broken}"
@@ -32,7 +32,7 @@ pub type Event =
   | lost(Loss)
   | chain_broken(Break)
   | free_page_reimaged(Break)
-  | left_unread(PageNumber)
+  | refused_page_kept(PageNumber)
   | write_deferred(reason: Text)
   | compaction_deferred(reason: Text)
   | index_rebuilt
@@ -56,7 +56,8 @@ pub Event is Shown {
       :free_page_reimaged(broken) =>
         "page {broken.number} is damaged, but holds no data, and just needs a fresh image, as its "
           + "chain is broken: {broken}"
-      :left_unread(number) => "page {number} wasn't written over, as the disk wouldn't read it"
+      :refused_page_kept(number) =>
+        "page {number} wasn't written over, as the disk wouldn't read it"
       :write_deferred(reason) => "a write failed, but the log has its data: {reason}"
       :compaction_deferred(reason) => "the log wasn't compacted: {reason}"
       :index_rebuilt => "rebuilt the index from the log"

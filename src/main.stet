@@ -280,16 +280,16 @@ fn main() -> u8 {
       return match e {
         Loss(loss) => stop(exit_data_lost, "{loss}")
         Break(broken) => stop(exit_failed, "page {broken.number}'s chain is broken: {broken}")
-        store.Refusal(refusal) => stop(
-          if refusal is :index_and_log_lost | :unread_at_open | :unread_in_salvage {
+        store.StoreError(problem) => stop(
+          if problem is :index_and_log_lost | :refused_at_open | :refused_in_salvage {
             exit_data_lost
           } else {
             exit_failed
           },
-          refusal.message,
+          problem.message,
         )
         store.InTheWay(obstacles) => stop(exit_failed, "{obstacles}")
-        store.UnreadLog(problem) => stop(exit_failed, "{problem}")
+        store.RefusedLog(problem) => stop(exit_failed, "{problem}")
         rows.BadRow(problem) => stop(exit_failed, "{problem}")
         NoSuchPage(missing) => stop(exit_failed, "there's no page {missing.number}")
         faults.CannotInject(problem) => stop(exit_failed, problem.message)

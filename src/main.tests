@@ -30,7 +30,7 @@ fn flip_bit(name: Str, at: Size) {
   write_file("db/{name}", bytes)
 }
 
-fn refused(exit_code: Int, message: Str) -> CommandResult {
+fn complaint(exit_code: Int, message: Str) -> CommandResult {
   CommandResult { exit_code, stderr: "pagemend: {message}\n" }
 }
 
@@ -39,7 +39,7 @@ test "keys are set, read, listed and deleted" with scenarios {
     expect run_command("db get M31") == CommandResult { stdout: "spiral\n" }
     expect run_command("db load", input: "M42\tcloud\n\nM1\ta\tb\nM42\tnebula") == CommandResult {}
     for _ in 0..2 { expect run_command("db delete M31") == CommandResult {} }
-    expect run_command("db get M31") == refused(1, "no such key")
+    expect run_command("db get M31") == complaint(1, "no such key")
     expect run_command("db scan")
       == CommandResult { stdout: "M1\ta\tb\nM42\tnebula\nM87\telliptical\n" }
     expect run_command("db scan --from M42 --to M87") == CommandResult { stdout: "M42\tnebula\n" }
@@ -49,12 +49,13 @@ test "keys are set, read, listed and deleted" with scenarios {
 test "a wrong request is refused, and changes nothing" with scenarios {
   with_catalog(() => {
     log = file("log")
-    expect run_command("db init") == refused(2, "there's already a store there")
-    expect run_command("other get M31") == refused(2, "there's no store there")
-    expect run_command("db put 'a\tb' c") == refused(2, "a key can't contain a tab or a line feed")
-    expect run_command("db put a 'b\nc'") == refused(2, "a value can't contain a line feed")
+    expect run_command("db init") == complaint(2, "there's already a store there")
+    expect run_command("other get M31") == complaint(2, "there's no store there")
+    expect run_command("db put 'a\tb' c")
+      == complaint(2, "a key can't contain a tab or a line feed")
+    expect run_command("db put a 'b\nc'") == complaint(2, "a value can't contain a line feed")
     expect run_command("db load", input: "a\t1\nb\n")
-      == refused(2, "line 2: expected a key, a tab and a value")
+      == complaint(2, "line 2: expected a key, a tab and a value")
     expect file("log") == log
   })
 }
@@ -84,11 +85,11 @@ test "a request that needs a lost page reports the broken chain" with scenarios 
     message = "page 0 is lost: its checksum is wrong, and its chain is broken: "
       + "the record for version 3 at log offset {position} is missing or damaged"
     for command in ["get M31", "scan", "put M1 crab"] {
-      expect run_command("db {command}") == refused(3, message)
+      expect run_command("db {command}") == complaint(3, message)
     }
 
     expect run_command("db scrub") == CommandResult {
-      ..refused(3, message),
+      ..complaint(3, message),
       stdout: "pages: 0 sound, 0 repaired, 0 reimaged, 1 lost\n",
     }
   })
@@ -100,7 +101,8 @@ test "a catalog doesn't pass for empty if its index and log go back to the start
     for name in ["index", "log"] { write_file("db/{name}", file(name, folder: "empty")) }
     pages = file("pages")
     for command in ["get M31", "scan", "put M1 crab", "scrub"] {
-      expect run_command("db {command}") == refused(3, store.Refusal.index_and_log_lost.message)
+      expect run_command("db {command}")
+        == complaint(3, store.StoreError.index_and_log_lost.message)
     }
 
     expect file("pages") == pages
@@ -109,7 +111,7 @@ test "a catalog doesn't pass for empty if its index and log go back to the start
 
 test "a fault is injected by one command, and repaired by the next" with scenarios {
   with_catalog(() => {
-    expect run_command("db inject zero 1") == refused(2, "there's no page 1")
+    expect run_command("db inject zero 1") == complaint(2, "there's no page 1")
     expect run_command("db inject zero 0")
       == CommandResult { stderr: "pagemend: injected a fault: zeroed page 0\n" }
     expect run_command("db scrub").stdout == "pages: 0 sound, 1 repaired, 0 reimaged, 0 lost\n"
@@ -209,7 +211,7 @@ test "the listings show damage, and leave it" with scenarios {
     flip_bit("log", position)
     broken = "the record for version 3 at log offset {position} is missing or damaged"
     expect run_command("db pages").stdout == "{damaged}; broken chain: {broken}\n"
-    expect run_command("db chain 0") == refused(2, "page 0's chain is broken: {broken}")
+    expect run_command("db chain 0") == complaint(2, "page 0's chain is broken: {broken}")
   })
 }
 
@@ -217,10 +219,10 @@ test "an unchecked scan reads a store that refuses to open, and changes nothing"
   with_catalog(() => {
     write_file("db/log", concat([file("log"), "a torn commit"]))
     write_file("db/index", "damaged")
-    expect run_command("db scan") == refused(3, store.Refusal.index_and_log_lost.message)
+    expect run_command("db scan") == complaint(3, store.StoreError.index_and_log_lost.message)
 
     files = all_files()
-    warned = refused(3, "this scan is unchecked, so rows may be outdated or missing")
+    warned = complaint(3, "this scan is unchecked, so rows may be outdated or missing")
     expect run_command("db scan --unchecked")
       == CommandResult { ..warned, stdout: "M31\tspiral\nM87\telliptical\n" }
     expect run_command("db scan --unchecked --from M4 --to M87") == warned
@@ -320,7 +322,7 @@ test "after a salvage, a lost leaf's keys can be written, and are known to be lo
     expect answer("salvage") == (3, "M31\tM42\n")
     expect run_command("db put M33 spiral") == CommandResult {}
     expect run_command("db get M31")
-      == refused(3, "the key may have been lost, as it's in the gap from 'M31' to before 'M42'")
+      == complaint(3, "the key may have been lost, as it's in the gap from 'M31' to before 'M42'")
 
     for name in ["index", "log"] { write_file("db/{name}", "damaged\n") }
     expect answer("scan --unchecked --from M2 --to M42") == (3, "M33\tspiral\n")
@@ -333,7 +335,7 @@ test "a gap changes the answers for just its keys, until it's cleared" with scen
     expect answer("salvage").0 == 3
     expect answer("put M31 spiral") == (0, "") and answer("get M31") == (0, "spiral\n")
     expect run_command("db scan --from M2 --to M32") == CommandResult {
-      ..refused(3, "rows may have been lost in the gap from 'M31' to before 'M42'"),
+      ..complaint(3, "rows may have been lost in the gap from 'M31' to before 'M42'"),
       stdout: "M31\tspiral\n",
     }
 
@@ -395,11 +397,11 @@ test "salvage gives up nothing if a page is ahead, or the store won't open" with
       "page {number} is at version 2, of which the index and the log know nothing"
     } else {
       write_file("db/index", "damaged")
-      "{store.Refusal.index_and_log_lost.message}"
+      "{store.StoreError.index_and_log_lost.message}"
     }
 
     files = all_files()
-    expect run_command("db salvage") == refused(3, message)
+    expect run_command("db salvage") == complaint(3, message)
     expect all_files() == files
   })
 }
@@ -459,12 +461,12 @@ test "an append that's empty, or that put would refuse, changes nothing" with sc
     expect run_command("db append M31 ''") == CommandResult {}
     for folder in ["db", "other"] {
       for row in ["'a\tb' c", "'a\nb' ''", "M31 'b\nc'", "'a\tb' 'b\nc'"] {
-        refusal = run_command("{folder} append {row}")
-        expect refusal.exit_code == 2 and refusal == run_command("{folder} put {row}")
+        appended = run_command("{folder} append {row}")
+        expect appended.exit_code == 2 and appended == run_command("{folder} put {row}")
       }
     }
 
-    expect run_command("other append M31 a") == refused(2, "there's no store there")
+    expect run_command("other append M31 a") == complaint(2, "there's no store there")
     expect all_files() == files
   })
 }
@@ -498,7 +500,7 @@ test "an append never takes a row that may be lost for an empty one" with scenar
     files = all_files()
     for key in ["M31", "M33"] {
       expect run_command("db append {key} {text}")
-        == refused(3, "the key may have been lost, as it's in the gap from 'M31' to before 'M42'")
+        == complaint(3, "the key may have been lost, as it's in the gap from 'M31' to before 'M42'")
     }
 
     expect all_files() == files
@@ -571,7 +573,7 @@ test "an append that the log won't take changes no row, and says why" with scena
 
   with_catalog(() => {
     appended = simulate(replay: "error({fault})", () => run_command("db append M31 s"))
-    expect appended == refused(2, "db/log: {reason}")
+    expect appended == complaint(2, "db/log: {reason}")
     expect run_command("db get M31") == CommandResult { stdout: "spiral\n" }
   })
 }
@@ -693,10 +695,10 @@ test "an unrelated folder isn't taken for a lost store" with scenarios {
     write_file("plates/index", "plate 1: M31\n")
     write_file("plates/pages/1.txt", "spiral\n")
     for command in ["site get k", "night salvage", "plates put M31 spiral"] {
-      expect run_command(command) == refused(2, "there's no store there")
+      expect run_command(command) == complaint(2, "there's no store there")
     }
 
-    expect run_command("site init") == refused(2, "'pages' is in the way of a new store")
+    expect run_command("site init") == complaint(2, "'pages' is in the way of a new store")
     expect files_in("site").keys() == ["pages/home.html"]
   })
 }
@@ -704,7 +706,7 @@ test "an unrelated folder isn't taken for a lost store" with scenarios {
 test "two damaged files still make a store" with scenarios {
   with_catalog(() => {
     for name in ["index", "log"] { write_file("other/{name}", "damaged\n") }
-    expect run_command("other get M31") == refused(3, store.Refusal.index_and_log_lost.message)
+    expect run_command("other get M31") == complaint(3, store.StoreError.index_and_log_lost.message)
 
     for name in ["pages", "log"] { write_file("db/{name}", "cut\n") }
     salvaged = run_command("db salvage")
@@ -744,7 +746,7 @@ test "a folder is a store only if its files show it, and otherwise is left alone
 
     no_store = "pagemend: there's no store there\n"
     if file_count >= 2 or has_sound_part {
-      expect run_command("site init") == refused(2, "there's already a store there")
+      expect run_command("site init") == complaint(2, "there's already a store there")
       expect run_command("site get M31").stderr != no_store
       return
     }
@@ -776,7 +778,7 @@ test "another store's log or index is refused, and the right one brings the rows
     own = file(name)
     write_file("db/{name}", file(name, folder: "b"))
     for command in ["get M31", "salvage"] {
-      expect run_command("db {command}") == refused(2, mismatch)
+      expect run_command("db {command}") == complaint(2, mismatch)
     }
 
     write_file("db/{name}", own)
@@ -810,7 +812,7 @@ test "whatever two stores' pasts, no command mixes one's log or index with the o
     write_file("db/{name}", file(name, folder: "b"))
     mixed = files_in("db")
     for command in every_command.filter(command => command is not "init" | "scan --unchecked") {
-      expect run_command("db {command}", input: "M42\tnebula") == refused(2, mismatch)
+      expect run_command("db {command}", input: "M42\tnebula") == complaint(2, mismatch)
       expect files_in("db") == mixed
     }
 
@@ -864,7 +866,7 @@ test "a store from before ids still opens, and is told from a newer one" with sc
     write_file("db/index", older_index)
     expect answer("scan") == (0, "M1\tcrab\nM31\tspiral\n")
     write_file("db/{name}", file(name, folder: "b"))
-    expect run_command("db scan") == refused(2, mismatch)
+    expect run_command("db scan") == complaint(2, mismatch)
   })
 }
 

@@ -29,10 +29,10 @@ pub data Page { number: PageNumber, version: u64, content: Content }
 // What identifies one version of one page.
 pub data Stamp { number: PageNumber, version: u64, content_size: u16, checksum: u64 }
 
-// Why a page failed its check. It's `unreadable` if the file ends before it does. If the disk has
+// Why a page failed its check. It's `cut_short` if the file ends before it does. If the disk has
 // `refused` to read it, it may well be sound.
 pub type Damage =
-  | unreadable
+  | cut_short
   | refused
   | corrupt
   | misplaced(found: PageNumber)
@@ -43,7 +43,7 @@ pub type Damage =
 pub Damage is Shown {
   fn text(self) -> Text {
     match self {
-      :unreadable => "it can't be read"
+      :cut_short => "it can't be read"
       :refused => "it can't be read, as the disk refused"
       :corrupt => "its checksum is wrong"
       :misplaced(found) => "it holds page {found}"
@@ -113,7 +113,7 @@ pub fn check(bytes: [u8], expected: Stamp) -> Verdict {
 
   claim if result is :sound(page) { page.encode() == bytes and page.stamp() == expected }
 
-  if bytes.size != size { return :damaged(:unreadable) }
+  if bytes.size != size { return :damaged(:cut_short) }
   page = decode(bytes) else return :damaged(:corrupt)
   if page.number != expected.number { return :damaged(:misplaced(page.number)) }
   if page.version < expected.version { return :damaged(:outdated(page.version)) }

@@ -3,7 +3,7 @@ const sample = Page { number: 7, version: 3, content: copy "M31 spiral".bytes }
 test "each kind of damage is told apart" {
   expected = sample.stamp()
   expect check(sample.encode(), expected) == :sound(sample)
-  expect check(sample.encode()[..512], expected) == :damaged(:unreadable)
+  expect check(sample.encode()[..512], expected) == :damaged(:cut_short)
   expect check(List.filled(size, u8(0)), expected) == :damaged(:corrupt)
   expect check(Page { ..sample, number: 8 }.encode(), expected) == :damaged(:misplaced(8))
   expect check(Page { ..sample, version: 2 }.encode(), expected) == :damaged(:outdated(2))

@@ -8,7 +8,7 @@ pub fn open(path: Path) -> Store { open_in(store_folder.open(path)) }
 
 pub fn open_in(take folder: StoreFolder) -> Store {
   turn = folder.wait_for_turn()
-  if not turn.has_store() { fail Refusal.not_a_store }
+  if not turn.has_store() { fail StoreError.not_a_store }
   log = log_file.open(turn.folder, turn.log)
   var is_header_refused = false, is_index_refused = false
   header = log.header() catch io.Error { reason: :other, .. } {
@@ -24,9 +24,9 @@ pub fn open_in(take folder: StoreFolder) -> Store {
   if saved is some(known) { refuse_other_store(known, header) }
   index = starting_index(saved, header) else {
     fail if is_header_refused or is_index_refused {
-      Refusal.unread_at_open
+      StoreError.refused_at_open
     } else {
-      Refusal.index_and_log_lost
+      StoreError.index_and_log_lost
     }
   }
 
@@ -39,7 +39,7 @@ pub fn open_in(take folder: StoreFolder) -> Store {
   }
 
   // An empty catalog answers without reading a page, so no read would find one that's ahead.
-  if store.page_count() == 0 and store.has_page_ahead() { fail Refusal.index_and_log_lost }
+  if store.page_count() == 0 and store.has_page_ahead() { fail StoreError.index_and_log_lost }
   store
 }
 
@@ -50,7 +50,7 @@ fn read_index(turn: Turn) -> Index? {
 
 fn refuse_other_store(index: Index, header: Header?) {
   if header is some(found) and found.store_id != index.header.store_id {
-    fail Refusal.different_stores
+    fail StoreError.different_stores
   }
 }
 
@@ -70,12 +70,12 @@ fn starting_index(saved: Index?, header: Header?) -> Index? {
 pub fn Store.confirm_log(self) {
   header = @log.header() catch e {
     if @index.chains.any(entry => @record_at(entry.head) is not none) { return }
-    fail UnreadLog { cause: e }
+    fail RefusedLog { cause: e }
   }
 
   refuse_other_store(@index, header)
   if header is some(found) and found.generation > @index.header.generation {
-    fail UnreadLog { cause: @turn.folder.error(@turn.log, :changed) }
+    fail RefusedLog { cause: @turn.folder.error(@turn.log, :changed) }
   }
 }
 
@@ -85,17 +85,17 @@ fn Store.recover(edit self, header: Header?, had_index: Bool, is_index_refused: 
   has_tail = @index.log_end < @log.size()
 
   // An index that won't read may be sound, and the log outdated or another store's.
-  if is_index_refused and (has_tail or not @matches_pages()) { fail Refusal.unread_at_open }
+  if is_index_refused and (has_tail or not @matches_pages()) { fail StoreError.refused_at_open }
 
   // Damage in the log can look like an unfinished commit, but dropping it would lose saved work.
-  if has_tail and not had_index { fail Refusal.index_and_log_lost }
-  if (has_tail or is_rebuild) and @has_page_ahead() { fail Refusal.index_and_log_lost }
+  if has_tail and not had_index { fail StoreError.index_and_log_lost }
+  if (has_tail or is_rebuild) and @has_page_ahead() { fail StoreError.index_and_log_lost }
 
   // A compacted log is saved with its first commit, and any other is finished before the next.
   generation = @index.header.generation
-  if is_rebuild and generation > 1 and commits == 0 { fail Refusal.index_and_log_lost }
+  if is_rebuild and generation > 1 and commits == 0 { fail StoreError.index_and_log_lost }
   if has_tail and @log.has_commit_from(@index.header, @index.log_end) {
-    fail Refusal.index_and_log_lost
+    fail StoreError.index_and_log_lost
   }
 
   if has_tail {
@@ -146,7 +146,7 @@ fn Store.catch_up(edit self) -> (Int, Set<PageNumber>) {
     }
   })
 
-  if not all_follow { fail Refusal.index_and_log_lost }
+  if not all_follow { fail StoreError.index_and_log_lost }
   (commits, touched)
 }
 

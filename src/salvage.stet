@@ -7,7 +7,7 @@ import ./gaps
 import ./guesses
 import ./key_ranges { KeyRange }
 import ./page { PageNumber }
-import ./store { Refusal, Scrubbed, Store, UnreadLog }
+import ./store { StoreError, Scrubbed, Store, RefusedLog }
 import ./survey
 
 // Returns the counts of the scrub that it ends with.
@@ -18,7 +18,7 @@ pub fn run(edit db: Store) -> Scrubbed {
     Store.first_page_ahead(_, skips_refused: false) returned none and gaps.write returned _
   }
 
-  counts = scrub_and_give_up(edit db) catch UnreadLog(_) { fail Refusal.unread_in_salvage }
+  counts = scrub_and_give_up(edit db) catch RefusedLog(_) { fail StoreError.refused_in_salvage }
 
   // This replaces the damaged log, which couldn't stand in for a lost index.
   if counts.lost > 0 { db.scrub() } else { counts }
@@ -36,11 +36,11 @@ fn scrub_and_give_up(edit db: Store) -> Scrubbed {
   }
 
   counts = db.scrub()
-  if counts.unread > 0 { fail Refusal.unread_in_salvage }
+  if counts.refused > 0 { fail StoreError.refused_in_salvage }
   if counts.lost == 0 { return counts }
 
   // A page that won't read needn't stop a scrub, but nothing is given up until all have been seen.
-  ahead = db.first_page_ahead(skips_refused: false) catch _ { fail Refusal.unread_in_salvage }
+  ahead = db.first_page_ahead(skips_refused: false) catch _ { fail StoreError.refused_in_salvage }
   if ahead is some(loss) { fail loss }
   lost.retain(number => db.is_lost(number))
   if not lost.is_empty() { give_up(edit db, lost) }

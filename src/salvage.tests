@@ -388,7 +388,7 @@ test "wherever reads start to fail, salvage gives up just the lost page, or blam
       _ = run(edit db)
       ""
     } catch e {
-      if e is Refusal(refusal) { "{refusal.message}" } else { "{e}" }
+      if e is StoreError(error) { "{error.message}" } else { "{e}" }
     }
 
     if gaps.read(db).is_empty() { expect problem.contains("the disk wouldn't read") }

@@ -11,13 +11,14 @@ import ./page_file { PageFile }
 import ./page_index { Index }
 import ./store_folder { StoreFolder, Turn }
 
-pub table Refusal    | message: Str {
+// Why a command couldn't use the store at all.
+pub table StoreError | message: Str {
   already_exists     | "there's already a store there"
   not_a_store        | "there's no store there"
   different_stores   | "the log and the index are from different stores"
   index_and_log_lost | "the index is damaged or outdated, and the log is too damaged to rebuild it"
-  unread_at_open     | "the disk wouldn't read the index or the log's header, so the store can't open"
-  unread_in_salvage  | "the disk wouldn't read, so nothing was given up"
+  refused_at_open    | "the disk wouldn't read the index or the log's header, so the store can't open"
+  refused_in_salvage | "the disk wouldn't read, so nothing was given up"
 }
 
 // A folder has no store, but has something else under these of a store's names.
@@ -31,9 +32,9 @@ pub InTheWay is Shown {
 }
 
 // The log wasn't changed, since the disk wouldn't read enough of it to show whose it is.
-pub data UnreadLog { cause: io.Error }
+pub data RefusedLog { cause: io.Error }
 
-pub UnreadLog is Shown {
+pub RefusedLog is Shown {
   fn text(self) -> Text { @cause.unquoted() }
 }
 
@@ -48,7 +49,7 @@ pub type Store {
 
 pub fn create(path: Path, chain_limit: Limit) {
   turn = store_folder.open_or_create(path).wait_for_turn()
-  if turn.has_store() { fail Refusal.already_exists }
+  if turn.has_store() { fail StoreError.already_exists }
   taken = turn.names_taken()
   if not taken.is_empty() { fail InTheWay { names: taken } }
 
@@ -158,7 +159,7 @@ fn Store.repair(self, number: PageNumber, damage: Damage) -> Repaired fails Loss
   changes = @index.chains[number].length
   Operator.tell(:repaired(Repair { number, damage, version: rebuilt.version, changes }))
   if latest is :damaged(:refused) {
-    Operator.tell(:left_unread(number))
+    Operator.tell(:refused_page_kept(number))
     return Repaired { rebuilt, is_written: false }
   }
 

@@ -13,9 +13,9 @@ test "pages read back after the store is opened again" {
 }
 
 test "a store is made only once, and isn't made by opening it" {
-  expect open("db") fails Refusal.not_a_store
+  expect open("db") fails StoreError.not_a_store
   create("db", 4)
-  expect create("db", 4) fails Refusal.already_exists
+  expect create("db", 4) fails StoreError.already_exists
 }
 
 test "a new store outlasts a power cut" {
@@ -88,7 +88,7 @@ test "a broken chain is reported, and other pages are still repaired" {
   Fs.files["db/log"][link.position + 12] ^= 1
   Fs.files["db/pages"].fill(0)
   version = link.record.stamp.version
-  broken = Break { number: 0, version, position: link.position, cause: :unreadable }
+  broken = Break { number: 0, version, position: link.position, cause: :no_record }
   expect (read_text(db, 0) catch e { "{e}" }) == "{Loss.broken_chain(:corrupt, broken)}"
   expect read_text(db, 1) == "other"
 }
@@ -190,7 +190,7 @@ test "a damaged commit isn't dropped if the index is outdated or missing too" {
   Fs.files["db/index"] = each(stale["db/index"], [])
   Fs.files["db/log"][stale["db/log"].size + 12] ^= 1
   damaged = copy Fs.files
-  expect open("db") fails Refusal.index_and_log_lost
+  expect open("db") fails StoreError.index_and_log_lost
   expect Fs.files == damaged
 }
 
@@ -205,7 +205,7 @@ test "a damaged commit isn't dropped if a whole one follows it, whichever byte i
   at = each(stale["db/log"].size..damaged_end)
   Fs.files["db/log"][at] ^= 1
   damaged = copy Fs.files
-  expect open("db") fails Refusal.index_and_log_lost
+  expect open("db") fails StoreError.index_and_log_lost
   expect Fs.files == damaged
 }
 
@@ -225,7 +225,7 @@ test "a compacted log's images are never taken for an unfinished commit" {
   }
 
   damaged = copy Fs.files
-  expect open("db") fails Refusal.index_and_log_lost
+  expect open("db") fails StoreError.index_and_log_lost
   expect Fs.files == damaged
 }
 
@@ -238,7 +238,7 @@ test "an index isn't rebuilt from a log that's older than a page" {
   Fs.files["db/log"] = stale
   io.remove("db/index")
   damaged = copy Fs.files
-  expect open("db") fails Refusal.index_and_log_lost
+  expect open("db") fails StoreError.index_and_log_lost
   expect Fs.files == damaged
 }
 
@@ -260,7 +260,7 @@ test "without an index, a damaged commit isn't dropped even if no page shows it"
   Fs.files["db/pages"] = stale["db/pages"]
   Fs.files["db/log"][stale["db/log"].size + 12] ^= 1
   damaged = copy Fs.files
-  expect open("db") fails Refusal.index_and_log_lost
+  expect open("db") fails StoreError.index_and_log_lost
   expect Fs.files == damaged
 }
 
@@ -291,7 +291,7 @@ test "a whole commit is refused if one of its records doesn't follow from the in
   _ = take db
 
   files = copy Fs.files
-  expect open("db") fails Refusal.index_and_log_lost
+  expect open("db") fails StoreError.index_and_log_lost
   expect Fs.files == files and Operator.events == []
 }
 
@@ -396,7 +396,7 @@ test "a write doesn't spoil a compacted log whose header it couldn't read" {
 
   Disk.read_at.answer_next(:failed(:other))
   db = open("db")
-  write_text(edit db, 1, "later") catch UnreadLog(_) {}
+  write_text(edit db, 1, "later") catch RefusedLog(_) {}
   _ = take db
   expect read_text(open("db"), 0) == "one two three"
 }
@@ -411,7 +411,7 @@ test "a log that won't read isn't compacted away, since it may have later commit
 
   with Disk = helpers.FalteringDisk("log", 0, each(1, 1000)) {
     db = open("db")
-    expect db.compact() fails UnreadLog { .. }
+    expect db.compact() fails RefusedLog { .. }
     _ = take db
   }
 
@@ -423,7 +423,7 @@ test "without the log's header, a write goes ahead only if a record shows whose 
   after = Page { number: 2, version: 1, content: ['x'] }
   records = [chain.image_record(after, none)]
   for _ in 0..3 { Disk.read_at.answer_next(:failed(:other)) }  // The header, and both chains.
-  expect db.save(records, [after]) fails UnreadLog { cause: io.Error { reason: :other, .. } }
+  expect db.save(records, [after]) fails RefusedLog { cause: io.Error { reason: :other, .. } }
 
   for _ in 0..2 { Disk.read_at.answer_next(:failed(:other)) }
   expect db.save(records, [after])
@@ -583,8 +583,8 @@ test "a page that still won't read is served from its chain, and only a change w
   damaged = copy Fs.files["db/pages"]
   with Disk = helpers.FalteringDisk("pages", 0, 1000) {
     expect read_text(db, 0) == "one two three"
-    expect Operator.events is [:repaired(Repair { damage: :refused, .. }), :left_unread(0)]
-    expect db.scrub() == Scrubbed { unwritten: 2, unread: 2 }
+    expect Operator.events is [:repaired(Repair { damage: :refused, .. }), :refused_page_kept(0)]
+    expect db.scrub() == Scrubbed { unwritten: 2, refused: 2 }
     expect Fs.files["db/pages"] == damaged
     write_text(edit db, 0, "newest")
     write_text(edit db, 2, "new")

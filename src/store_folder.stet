@@ -6,7 +6,7 @@ import system
 import ./log_file
 import ./page_file
 import ./page_index
-import ./store { Refusal }
+import ./store { StoreError }
 
 const names: List<Text> = ["pages", "log", "index"]
 
@@ -14,7 +14,7 @@ pub type StoreFolder { path: Path, handle: io.Folder }
 
 pub fn open(path: Path) -> StoreFolder {
   handle = io.Folder.open_to_edit(path) catch io.Error { reason: :missing | :not_folder, .. } {
-    fail Refusal.not_a_store
+    fail StoreError.not_a_store
   }
 
   StoreFolder { path, handle }

@@ -21,7 +21,7 @@ pub fn scan(folder: Path, range: KeyRange) -> List<Entry> {
   claim never uses files except [files.read, io.Folder.open_to_edit, io.Folder.lock]
 
   turn = store_folder.open(folder).wait_for_turn()
-  if not turn.has_store() { fail store.Refusal.not_a_store }
+  if not turn.has_store() { fail store.StoreError.not_a_store }
   pages = page_file.open_to_read(turn.folder, turn.pages) catch io.Error { reason: :missing, .. } {
     return []
   }

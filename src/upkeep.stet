@@ -56,14 +56,14 @@ fn Store.compact_if_due(edit self, earlier_log_end: Size) {
 
 // Counts of pages. One that's `reimaged` was sound or free, but its chain was broken. One that's
 // `unwritten` is safe in the log, but couldn't be written to the file of pages. Of those and the
-// `lost`, the `unread` are only so because the disk refused a read.
+// `lost`, the `refused` are only so because the disk refused a read.
 pub data Scrubbed {
   sound: Int = 0,
   repaired: Int = 0,
   reimaged: Int = 0,
   lost: Int = 0,
   unwritten: Int = 0,
-  unread: Int = 0,
+  refused: Int = 0,
 }
 
 // Checks every page and every chain, and mends each from the other. Reading a sound page doesn't
@@ -114,17 +114,17 @@ fn Store.scrub_page(self, number: PageNumber, edit counts: Scrubbed) -> Page? {
     blank = @stand_in(number, loss) catch _ {
       Operator.tell(:lost(loss))
       counts.lost += 1
-      if loss.is_unread() { counts.unread += 1 }
+      if loss.is_refused() { counts.refused += 1 }
       return none
     }
 
     if damage is not :refused { return blank }
-    Operator.tell(:left_unread(number))
+    Operator.tell(:refused_page_kept(number))
     false
   }
 
   if is_written { counts.repaired += 1 } else { counts.unwritten += 1 }
-  if damage is :refused and not is_written { counts.unread += 1 }
+  if damage is :refused and not is_written { counts.refused += 1 }
   none
 }
 
@@ -143,7 +143,7 @@ pub fn Store.is_lost(self, number: PageNumber) -> Bool {
 
   :damaged(damage) = @check(number) else return false
   broken = @chain_break(number) else return false
-  if Loss.broken_chain(damage, broken).is_unread() { fail Refusal.unread_in_salvage }
+  if Loss.broken_chain(damage, broken).is_refused() { fail StoreError.refused_in_salvage }
   true
 }
 
