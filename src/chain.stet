@@ -1,6 +1,7 @@
 // A page's chain: its last image, and the changes made since, each linked to the record before.
 // This module decides what to log, and rebuilds a page from what was logged. It touches no file.
 import bytes { Bytes }
+import ./disk { Attempt }
 import ./page { Content, Page, PageNumber, Stamp }
 import ./splice { Splice }
 
@@ -94,19 +95,22 @@ pub spec fn Chain.describes(self, past: Past) -> Bool {
     and past.newest.stamp() == @stamp
 }
 
+// What came of reading a position in the log. The answer is none unless a sound record is there.
+pub type Fetched = Attempt<Record?>
+
 // A claim can't name the calls of a parameter, so each call of `fetch` goes through this.
-fn fetch_at(position: Size, fetch: fn(Size) -> Record?) -> Record? { fetch(position) }
+fn fetch_at(position: Size, fetch: fn(Size) -> Fetched) -> Fetched { fetch(position) }
 
 // Whether each of these links that has been fetched so far came back as it was written.
 pub spec fn are_intact(links: [Link]) -> Bool {
   every fetch_at(position, _) returned found {
-    every link in links { link.position != position or found == link.record }
+    every link in links { link.position != position or found == :answered(link.record) }
   }
 }
 
 // Follows the links back to the last image, and returns the records oldest first. `fetch` reads
 // the record at a position in the log.
-pub fn Chain.follow(self, fetch: fn(Size) -> Record?) -> List<Link> fails Break {
+pub fn Chain.follow(self, fetch: fn(Size) -> Fetched) -> List<Link> fails Break {
   claim fetch_at.calls.size <= @length + 1
   claim if succeeds { @is_made_of(result) }
   claim every logged: List<Link> {
@@ -139,7 +143,8 @@ pub fn Chain.follow(self, fetch: fn(Size) -> Record?) -> List<Link> fails Break 
     }
 
     here = Break { number: @stamp.number, version, position, cause: :no_record }
-    record = fetch_at(position, fetch) else fail here
+    :answered(found) = fetch_at(position, fetch) else fail Break { ..here, cause: :refused }
+    record = found else fail here
     if record.stamp.number != @stamp.number or record.stamp.version != version {
       fail Break { ..here, cause: :wrong_record }
     }
@@ -174,7 +179,7 @@ fn replay(records: [Record]) -> Content? {
   content
 }
 
-pub fn Chain.rebuild(self, fetch: fn(Size) -> Record?) -> Page fails Break {
+pub fn Chain.rebuild(self, fetch: fn(Size) -> Fetched) -> Page fails Break {
   claim if succeeds { result.stamp() == @stamp }
   claim fetch_at.calls.size <= @length + 1
 

@@ -1,3 +1,5 @@
+import io
+
 // One page and its log, in which a record's position is its index.
 data History { records: List<Record>, chain: Chain, newest: Page }
 
@@ -17,7 +19,9 @@ fn history_of(contents: [Content], limit: Limit) -> History {
   History { records, chain, newest }
 }
 
-fn History.rebuild(self) -> Page { @chain.rebuild(position => copy @records.get(position)) }
+fn History.rebuild(self) -> Page {
+  @chain.rebuild(position => :answered(copy @records.get(position)))
+}
 
 fn three_changes(limit: Limit) -> History {
   history_of([copy "a".bytes, copy "ab".bytes, copy "b".bytes], limit)
@@ -41,6 +45,15 @@ test "a link to nothing, to another version or to itself is reported" {
   expect history.rebuild() fails Break { number: 5, version: 3, position: 40, cause: :no_record }
   history.records[3].previous = each(1, 3)
   expect history.rebuild() fails Break { version: 3, cause: :wrong_record, .. }
+}
+
+test "a record that the disk refuses is told from one that's missing" {
+  fetched = Fetched.refused(io.error("log", :other))
+  expect three_changes(9).chain.rebuild(_ => fetched) fails Break {
+    version: 4,
+    cause: :refused,
+    ..,
+  }
 }
 
 test "another page's record is reported" {

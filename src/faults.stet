@@ -72,10 +72,10 @@ pub fn inject(
 
 // What the disk would hold if it had dropped the page's last write.
 pub fn previous_version(db: Store, number: PageNumber) -> Page? {
-  newest = try db.record_at(db.index.chains[number].head)
+  :answered(some(newest)) = db.record_at(db.index.chains[number].head) else return none
   head = try newest.previous
-  stamp = (try db.record_at(head)).stamp
-  earlier = Chain { stamp, head, length: db.index.header.chain_limit }
+  :answered(some(previous)) = db.record_at(head) else return none
+  earlier = Chain { stamp: previous.stamp, head, length: db.index.header.chain_limit }
   earlier.rebuild(position => db.record_at(position)) catch _ { none }
 }
 

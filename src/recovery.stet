@@ -10,20 +10,14 @@ pub fn open_in(take folder: StoreFolder) -> Store {
   turn = folder.wait_for_turn()
   if not turn.has_store() { fail StoreError.not_a_store }
   log = log_file.open(turn.folder, turn.log)
-  var is_header_refused = false, is_index_refused = false
-  header = log.header() catch io.Error { reason: :other, .. } {
-    is_header_refused = true
-    none
-  }
-
-  saved = read_index(turn) catch io.Error { reason: :other, .. } {
-    is_index_refused = true
-    none
-  }
-
-  if saved is some(known) { refuse_other_store(known, header) }
+  header_read = disk.attempt_or_fail(() => log.header())
+  index_read = disk.attempt_or_fail(() => read_index(turn))
+  is_index_refused = index_read is :refused(_)
+  header = if header_read is :answered(found) { found } else { none }
+  saved = if take index_read is :answered(found) { found } else { none }
+  if saved is some(known) { check_same_store(known, header) }
   index = starting_index(saved, header) else {
-    fail if is_header_refused or is_index_refused {
+    fail if header_read is :refused(_) or is_index_refused {
       StoreError.refused_at_open
     } else {
       StoreError.index_and_log_lost
@@ -48,7 +42,7 @@ fn read_index(turn: Turn) -> Index? {
   page_index.decode(saved)
 }
 
-fn refuse_other_store(index: Index, header: Header?) {
+fn check_same_store(index: Index, header: Header?) {
   if header is some(found) and found.store_id != index.header.store_id {
     fail StoreError.different_stores
   }
@@ -68,12 +62,15 @@ fn starting_index(saved: Index?, header: Header?) -> Index? {
 // `open` goes by the index if the disk won't read the log's header. That log may be another store's
 // or of a later generation, which a change would spoil, so this has to rule those out first.
 pub fn Store.confirm_log(self) {
-  header = @log.header() catch e {
-    if @index.chains.any(entry => @record_at(entry.head) is not none) { return }
-    fail RefusedLog { cause: e }
+  header = match disk.attempt(() => @log.header()) {
+    :answered(found) => found
+    :refused(cause) => {
+      if @index.chains.any(entry => @record_at(entry.head) is :answered(some(_))) { return }
+      fail RefusedLog { cause }
+    }
   }
 
-  refuse_other_store(@index, header)
+  check_same_store(@index, header)
   if header is some(found) and found.generation > @index.header.generation {
     fail RefusedLog { cause: @turn.folder.error(@turn.log, :changed) }
   }
@@ -166,9 +163,9 @@ pub fn Store.first_page_ahead(self, skips_refused: Bool) -> Loss? {
   claim if succeeds and not skips_refused { PageFile.read never failed }
 
   for number in 0..@pages.count() {
-    bytes = @pages.read(number) catch e {
-      if skips_refused and e.reason is :other { continue }
-      fail e
+    bytes = match disk.attempt_or_fail(() => @pages.read(number)) {
+      :answered(answer) => answer
+      :refused(e) => if skips_refused { continue } else { fail e }
     }
 
     found = page.decode(bytes) else continue

@@ -1,6 +1,7 @@
 // Gives up a store's lost pages, keeps every row that it can, and records where rows may be gone.
 import ./blobs { Draft }
 import ./catalog
+import ./disk
 import ./events { Operator }
 import ./fragments
 import ./gaps
@@ -40,7 +41,8 @@ fn scrub_and_give_up(edit db: Store) -> Scrubbed {
   if counts.lost == 0 { return counts }
 
   // A page that won't read needn't stop a scrub, but nothing is given up until all have been seen.
-  ahead = db.first_page_ahead(skips_refused: false) catch _ { fail StoreError.refused_in_salvage }
+  search = disk.attempt(() => db.first_page_ahead(skips_refused: false))
+  :answered(ahead) = search else fail StoreError.refused_in_salvage
   if ahead is some(loss) { fail loss }
   lost.retain(number => db.is_lost(number))
   if not lost.is_empty() { give_up(edit db, lost) }

@@ -3,7 +3,8 @@
 part recovery, upkeep
 
 import io
-import ./chain { Break, Chain, Limit, Link, Past, Record }
+import ./chain { Break, Chain, Fetched, Limit, Link, Past, Record }
+import ./disk { Attempt }
 import ./events { Loss, Operator, Repair }
 import ./log_file { Batch, Header, LogFile }
 import ./page { Content, Damage, Page, PageNumber, Verdict }
@@ -67,6 +68,15 @@ pub fn Store.is_empty_page(self, number: PageNumber) -> Bool {
   @index.chains[number].stamp.content_size == 0
 }
 
+// The page's bytes as they are on disk.
+fn Store.page_at(self, number: PageNumber) -> Attempt<List<u8>> {
+  disk.attempt(() => @pages.read(number))
+}
+
+pub fn Store.record_at(self, position: Size) -> Fetched {
+  disk.attempt(() => @log.record_at(@index.header, position))
+}
+
 // Checks the page as it is on disk, and repairs nothing.
 pub fn Store.check(self, number: PageNumber) -> Verdict {
   claim PageFile.read(_, number) called
@@ -76,7 +86,7 @@ pub fn Store.check(self, number: PageNumber) -> Verdict {
 
   claim not PageFile.read failed _ or result == :damaged(:refused)
 
-  bytes = @pages.read(number) catch _ { return :damaged(:refused) }
+  :answered(bytes) = @page_at(number) else return :damaged(:refused)
   page.check(bytes, @index.chains[number].stamp)
 }
 
@@ -192,16 +202,7 @@ pub fn Store.rebuild(self, number: PageNumber) -> Page fails Break {
     }
   }
 
-  var is_refused = false
-  rebuilt = @index.chains[number].rebuild(position => {
-    @log.record_at(@index.header, position) catch _ {
-      is_refused = true
-      none
-    }
-  }) catch broken {
-    fail if is_refused { Break { ..broken, cause: :refused } } else { broken }
-  }
-
+  rebuilt = @index.chains[number].rebuild(position => @record_at(position))
   prove every past: Past {
     if @has_intact(past.links) { chain.are_intact(past.links) }
   }
@@ -209,14 +210,12 @@ pub fn Store.rebuild(self, number: PageNumber) -> Page fails Break {
   rebuilt
 }
 
-// Returns the page's last image and the changes since.
+// Returns the page's last image and the changes since. Nothing is given up on its word, so it
+// reports a refused record as it does a missing one.
 pub fn Store.links(self, number: PageNumber) -> List<Link> fails Break {
-  @index.chains[number].follow(position => @record_at(position))
-}
-
-// A record on a bad sector breaks its chain just as a damaged one does.
-pub fn Store.record_at(self, position: Size) -> Record? {
-  @log.record_at(@index.header, position) catch _ { none }
+  @index.chains[number].follow(position => @record_at(position)) catch broken {
+    fail if broken.cause is :refused { Break { ..broken, cause: :no_record } } else { broken }
+  }
 }
 
 // Gives each page its new content, all or nothing. New pages have to follow on from the last one.
@@ -268,7 +267,11 @@ fn Store.content_to_replace(self, number: PageNumber, is_given_up: Bool) -> Cont
     return @read(number).content
   }
 
-  bytes = @pages.read(number) catch _ { @read_again(number) }
+  bytes = match @page_at(number) {
+    :answered(found) => found
+    :refused(_) => @read_again(number)
+  }
+
   known_version = @index.chains.get(number)?.stamp.version else 0
   if page.decode(bytes) is some(found)
       and found.number == number
@@ -284,9 +287,10 @@ fn Store.content_to_replace(self, number: PageNumber, is_given_up: Bool) -> Cont
 // can have put a page past the index's last.
 fn Store.read_again(self, number: PageNumber) -> List<u8> {
   @confirm_log()
-  @pages.read(number) catch e {
-    if @page_count() <= number < @pages.count() { fail e }
-    []
+  match @page_at(number) {
+    :answered(bytes) => bytes
+    :refused(e) if @page_count() <= number < @pages.count() => fail e
+    :refused(_) => []
   }
 }
 

@@ -5,6 +5,7 @@
 import io
 import ./blobs
 import ./catalog
+import ./disk
 import ./key_ranges { KeyRange }
 import ./node { Entry, Node }
 import ./page { PageNumber }
@@ -54,7 +55,8 @@ fn read_node(pages: PageFile, first: PageNumber) -> Node? {
   loop {
     if visited.has(number) { return none }
     visited.add(number)
-    stored = try page.decode(pages.read(number) catch _ { return none })
+    :answered(raw) = disk.attempt(() => pages.read(number)) else return none
+    stored = try page.decode(raw)
     piece = try blobs.piece_in(stored.content)
     wrong_mark: blobs.Mark = if number == first { :later } else { :first }
     if stored.number != number or piece.mark == wrong_mark { return none }

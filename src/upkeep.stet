@@ -148,10 +148,10 @@ pub fn Store.is_lost(self, number: PageNumber) -> Bool {
 }
 
 fn Store.is_log_whole(self) -> Bool {
-  {
+  is_whole = disk.attempt_or_fail(() => {
     end = @log.each_commit(@index.header, 0, _ => {})
     end == @index.log_end and @log.header() == @index.header
-  } catch io.Error { reason: :other, .. } {
-    false
-  }
+  })
+
+  is_whole is :answered(true)
 }
