@@ -45,6 +45,13 @@ pub fn StoreFolder.wait_for_turn(take self) -> Turn {
   Turn { folder: take @handle, lock, pages, log, index }
 }
 
+// Waits for a turn, and fails if the folder then has no store.
+pub fn StoreFolder.wait_for_store(take self) -> Turn {
+  turn = @wait_for_turn()
+  if not turn.has_store() { fail StoreError.not_a_store }
+  turn
+}
+
 // A file may be a link to another place in the folder, which an open folder won't follow. If this
 // can't either, it returns the link's own name, and using that fails.
 fn StoreFolder.locate(self, name: Str) -> Text {

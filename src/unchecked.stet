@@ -11,7 +11,6 @@ import ./node { Entry, Node }
 import ./page { PageNumber }
 import ./page_file { PageFile }
 import ./rows
-import ./store
 import ./store_folder
 
 // A row is astray if its key would be looked for in another leaf.
@@ -21,8 +20,7 @@ data Found { entry: Entry, is_astray: Bool }
 pub fn scan(folder: Path, range: KeyRange) -> List<Entry> {
   claim never uses files except [files.read, io.Folder.open_to_edit, io.Folder.lock]
 
-  turn = store_folder.open(folder).wait_for_turn()
-  if not turn.has_store() { fail store.StoreError.not_a_store }
+  turn = store_folder.open(folder).wait_for_store()
   pages = page_file.open_to_read(turn.folder, turn.pages) catch io.Error { reason: :missing, .. } {
     return []
   }

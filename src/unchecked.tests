@@ -5,6 +5,7 @@ import ./events { Operator }
 import ./helpers { Listener, new_store }
 import ./node { Edit }
 import ./page { Page }
+import ./store
 
 with Operator = Listener {}, Fs, Disk, FileInfo, FileControl = FakeDisk.new()
 

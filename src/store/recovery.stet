@@ -4,36 +4,18 @@
 // the index's end are finished here, and a part of one was never acknowledged and is dropped.
 part of store
 
-fn Store.recover(edit self, header: Header?, had_index: Bool, is_index_refused: Bool) {
-  is_rebuild = @index.log_end == 0
+// Whether the log goes on past all that the index accounts for.
+fn Store.has_log_tail(self) -> Bool { @index.log_end < @log.size() }
+
+fn Store.recover(edit self, header: Header?, saved_index: SavedIndex) {
   (commits, touched) = @catch_up()
-  has_tail = @index.log_end < @log.size()
-
-  // An index that won't read may be sound, and the log outdated or another store's.
-  if is_index_refused and (has_tail or not @matches_pages()) { fail StoreError.refused_at_open }
-
-  // Damage in the log can look like an unfinished commit, but dropping it would lose saved work.
-  if has_tail and not had_index { fail StoreError.index_and_log_lost }
-  if (has_tail or is_rebuild) and @has_page_ahead() { fail StoreError.index_and_log_lost }
-
-  // A compacted log is saved with its first commit, and any other is finished before the next.
-  generation = @index.header.generation
-  if is_rebuild and generation > 1 and commits == 0 { fail StoreError.index_and_log_lost }
-  if has_tail and @log.has_commit_from(@index.header, @index.log_end) {
-    fail StoreError.index_and_log_lost
-  }
-
-  if has_tail {
-    @confirm_log()
-    @log.cut_to(@index.log_end)
-    is_outdated_log = header is some(found) and found.generation < generation
-    if not is_outdated_log { Operator.tell(:dropped_unfinished_commit) }
-  }
+  @check_recoverable(saved_index, commits)  // No file has been changed so far.
+  if @has_log_tail() { @drop_log_tail(header) }
 
   // A commit's pages are written after its sync, so only they can show that it succeeded.
   if not touched.all(number => @check(number) is :sound(_)) { @rewrite_log() }
   @log.sync()
-  if is_rebuild {
+  if saved_index is not :usable {
     Operator.tell(:index_rebuilt)
   } else if commits > 0 {
     Operator.tell(:index_caught_up(commits))
@@ -46,6 +28,41 @@ fn Store.recover(edit self, header: Header?, had_index: Bool, is_index_refused: 
   )
 
   @save_index()
+}
+
+// Fails if the index may still lack saved work, now that it has caught up with this many commits.
+fn Store.check_recoverable(self, saved_index: SavedIndex, commits: Int) {
+  // An index that won't read may be sound, and the log outdated or another store's.
+  if saved_index is :refused and (@has_log_tail() or not @matches_pages()) {
+    fail StoreError.refused_at_open
+  }
+
+  if @may_lack_saved_commit(saved_index, commits) { fail StoreError.index_and_log_lost }
+}
+
+// Damage in the log can look like an unfinished commit, but dropping it would lose saved work.
+fn Store.may_lack_saved_commit(self, saved_index: SavedIndex, commits: Int) -> Bool {
+  (has_tail, is_rebuilt) = (@has_log_tail(), saved_index is not :usable)
+
+  // Only a saved index could show that the tail was never acknowledged.
+  if has_tail and saved_index is :lost | :refused { return true }
+
+  // A page is only written once its commit is saved.
+  if (has_tail or is_rebuilt) and @has_page_ahead() { return true }
+
+  // A compacted log is saved together with its first commit.
+  if is_rebuilt and @index.header.generation > 1 and commits == 0 { return true }
+
+  // Each commit is finished before the next one begins.
+  has_tail and @log.has_commit_from(@index.header, @index.log_end)
+}
+
+// The tail is an unfinished commit, unless the log's `header` shows that all of it is outdated.
+fn Store.drop_log_tail(edit self, header: Header?) {
+  @confirm_log()
+  @log.cut_to(@index.log_end)
+  is_outdated_log = header is some(found) and found.generation < @index.header.generation
+  if not is_outdated_log { Operator.tell(:dropped_unfinished_commit) }
 }
 
 // Bytes whose sync has failed still read back, but no later sync saves them. Only a copy does. If

@@ -27,7 +27,8 @@ pub fn Store.confirm_log(self) {
 
 fn Store.has_page_ahead(self) -> Bool { @first_page_ahead(skips_refused: true) is not none }
 
-// Looks for a page on disk that shows a commit which the index doesn't have.
+// Looks for a page on disk that shows a commit which the index doesn't have. Unless it
+// `skips_refused`, it fails at a page that the disk won't read.
 pub fn Store.first_page_ahead(self, skips_refused: Bool) -> Loss? {
   claim if succeeds and not skips_refused { PageFile.read never failed }
 
