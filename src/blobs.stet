@@ -3,7 +3,7 @@
 //
 // A link has the next page's number, and in its top two bits, a mark.
 import ./page { Content, PageNumber }
-import ./store { Store }
+import ./store { Store, Syncing }
 
 const link_size = 4
 const mark_unit: u32 = 1 << 30
@@ -49,10 +49,10 @@ pub fn may_have_next(source: Store, number: PageNumber) -> Bool {
 
 pub data Blob { pages: List<PageNumber> = [], bytes: List<u8> = [] }
 
-pub fn read(source: Store, first: PageNumber) -> Blob {
+pub fn read(source: Store, first: PageNumber, syncing: Syncing = store.sync_at_once) -> Blob {
   var blob = Blob {}, number = first
   loop {
-    content = source.read(number).content
+    content = source.read(number, syncing).content
     piece = piece_in(content) else panic("a blob's pages aren't free")
     blob.pages.push(number)
     blob.bytes.extend(piece.bytes)

@@ -8,7 +8,7 @@ import ./events { Loss }
 import ./key_ranges { KeyRange }
 import ./node { Edit, Entry, Node }
 import ./page { PageNumber }
-import ./store { Store }
+import ./store { Store, Syncing }
 
 pub const root_page: PageNumber = 0
 const page_number_size = 4
@@ -16,12 +16,12 @@ const page_number_size = 4
 data Stored { pages: List<PageNumber>, node: Node }
 
 // A new store has no pages, and reads as an empty root.
-fn read_node(db: Store, first: PageNumber) -> Stored {
+fn read_node(db: Store, first: PageNumber, syncing: Syncing = store.sync_at_once) -> Stored {
   if db.page_count() == 0 {
     return Stored { pages: [], node: Node { kind: :leaf, entries: [] } }
   }
 
-  blob = blobs.read(db, first)
+  blob = blobs.read(db, first, syncing)
   decoded = node.decode(blob.bytes) else panic("pages that passed their checks hold a node")
   Stored { pages: blob.pages, node: decoded }
 }
@@ -75,12 +75,17 @@ pub fn get(db: Store, key: [u8]) -> List<u8>? {
 }
 
 // Passes on the entries in order. It carries on past pages that are lost, and returns those.
-pub fn scan(db: Store, range: KeyRange, handle: fn(Entry)) -> List<Loss> {
+pub fn scan(
+  db: Store,
+  range: KeyRange,
+  syncing: Syncing = store.sync_at_once,
+  handle: fn(Entry),
+) -> List<Loss> {
   claim never uses files except [Store.read]
 
   var losses = List<Loss>(), pending: List<PageNumber> = [root_page]
   while pending.pop() is some(first) {
-    stored = read_node(db, first) catch loss {
+    stored = read_node(db, first, syncing) catch loss {
       losses.push(loss)
       continue
     }
@@ -112,14 +117,14 @@ pub fn pages_in_use(db: Store) -> Set<PageNumber> {
 }
 
 // Makes all of these edits in one commit. Of several to one key, the last wins.
-pub fn apply(edit db: Store, take edits: List<Edit>) {
+pub fn apply(edit db: Store, take edits: List<Edit>, syncing: Syncing = store.sync_at_once) {
   claim never uses files except [Store.read, Store.commit]
   claim if succeeds { Store.commit returned _ }
-  claim before Store.commit(_, _, given_up) { given_up.is_empty() }
+  claim before Store.commit(_, _, given_up, _) { given_up.is_empty() }
 
   edits.sort_with((a, b) => a.key < b.key)
   var draft = Draft(db)
-  root = read_node(db, root_page)
+  root = read_node(db, root_page, syncing)
 
   // A new store's root has to take its page before any child does.
   root_pages: List<PageNumber> = if root.pages.is_empty() {
@@ -128,9 +133,9 @@ pub fn apply(edit db: Store, take edits: List<Edit>) {
     root.pages
   }
 
-  top = edited(db, edit draft, root.node, edits)
+  top = edited(db, edit draft, root.node, edits, syncing)
   write_root(edit draft, root_pages, top)
-  db.commit(draft.contents)
+  db.commit(draft.contents, syncing: syncing)
 }
 
 // Builds new branches over these leaves, in a draft that gives up the old ones.
@@ -151,7 +156,7 @@ fn write_root(edit draft: Draft, root_pages: [PageNumber], take top: Node) {
 
 // Returns the node after these edits, which may leave it empty or too large. Its changed
 // descendants are put in the draft.
-fn edited(db: Store, edit draft: Draft, parent: Node, edits: [Edit]) -> Node {
+fn edited(db: Store, edit draft: Draft, parent: Node, edits: [Edit], syncing: Syncing) -> Node {
   if parent.kind is :leaf {
     return Node { kind: :leaf, entries: node.merge(parent.entries, edits) }
   }
@@ -169,8 +174,8 @@ fn edited(db: Store, edit draft: Draft, parent: Node, edits: [Edit]) -> Node {
       continue
     }
 
-    stored = read_node(db, child_page(child))
-    changed = edited(db, edit draft, stored.node, rest[..own])
+    stored = read_node(db, child_page(child), syncing)
+    changed = edited(db, edit draft, stored.node, rest[..own], syncing)
     var replacements = place(edit draft, stored.pages, changed)
     if not replacements.is_empty() { replacements[0].key = child.key }
     children.append(replacements)

@@ -142,10 +142,12 @@ fn change(folder: Path, take edits: List<Edit>) -> Outcome {
 
 // The folder is chosen before the input is read, but isn't locked until afterwards.
 fn load(folder: Path) -> Outcome {
+  claim store.are_pages_synced_or_reported()
+
   chosen = store_folder.open(folder)
   edits = rows.parse(io.read_stdin())
   var db = store.open_in(chosen)
-  _ = db.with_one_sync(opened => catalog.apply(edit opened, edits))
+  _ = db.with_one_sync((opened, syncing) => catalog.apply(edit opened, edits, syncing))
   Outcome {}
 }
 
@@ -156,14 +158,14 @@ fn append(folder: Path, key: [u8], text: [u8]) -> Outcome {
   claim if succeeds { (result.exit_code == 0) == catalog.apply returned _ }
 
   // Its one edit is to this key, and is the value that it read and then the text.
-  claim before catalog.apply(_, edits) {
+  claim before catalog.apply(_, edits, _) {
     any catalog.get(_, wanted) returned found {
       wanted == key and edits == [Edit { key, value: concat([found else [], text]) }]
     }
   }
 
   // A row that may have been lost is never started afresh.
-  claim before catalog.apply(_, _) {
+  claim before catalog.apply(_, _, _) {
     catalog.get returned some(_)
       or any gaps.read(_) returned all { not key_ranges.covers(all, key) }
   }
@@ -217,9 +219,11 @@ fn scan(folder: Path, range: KeyRange) -> Outcome {
     }
   }
 
+  claim store.are_pages_synced_or_reported()
+
   var db = store.open(folder), output = List<u8>(), losses = List<Loss>()
-  _ = db.with_one_sync(opened => {
-    losses = catalog.scan(opened, range, entry => output.extend(rows.line_of(entry)))
+  _ = db.with_one_sync((opened, syncing) => {
+    losses = catalog.scan(opened, range, syncing, entry => output.extend(rows.line_of(entry)))
   })
 
   crossed = gaps.read(db).filter(gap => gap.overlaps(range))

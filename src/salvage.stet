@@ -15,7 +15,7 @@ import ./survey
 pub fn run(edit db: Store) -> Scrubbed {
   claim never uses files except [files.read, Store.read, Store.scrub, Store.commit]
   claim Store.commit.calls.size <= 1
-  claim before Store.commit(_, _, _) {
+  claim before Store.commit(_, _, _, _) {
     Store.first_page_ahead(_, skips_refused: false) returned none and gaps.write returned _
   }
 

@@ -2,11 +2,13 @@
 part of store
 
 // Gives each page its new content, all or nothing. New pages have to follow on from the last one.
-// Those that are `given_up` get a fresh image, and may be lost.
+// Those that are `given_up` get a fresh image, and may be lost. `syncing` is only for the pages
+// that it repairs on its way.
 pub fn Store.commit(
   edit self,
   contents: Map<PageNumber, Content>,
   given_up: Set<PageNumber> = Set(),
+  syncing: Syncing = sync_at_once,
 ) {
   claim never uses files except [files.read, Store.read, Store.save, Store.compact]
 
@@ -16,7 +18,7 @@ pub fn Store.commit(
   var records = List<Record>(), changed = List<Page>()
   for number in contents.keys().sorted() {
     var after = Page { number, version: 1, content: contents[number] }
-    before = @content_to_replace(number, given_up.has(number))
+    before = @content_to_replace(number, given_up.has(number), syncing)
     if @index.chains.get(number) is some(entry) {
       after.version = entry.stamp.version + 1
       if given_up.has(number) {
@@ -45,9 +47,14 @@ pub fn Store.may_keep_failed_commit(self) -> Bool {
 
 // A page that's empty, new or given up isn't rebuilt, so it can be used even if it's lost. But if
 // it's ahead of the index, it holds saved data that nothing else has.
-fn Store.content_to_replace(self, number: PageNumber, is_given_up: Bool) -> Content {
+fn Store.content_to_replace(
+  self,
+  number: PageNumber,
+  is_given_up: Bool,
+  syncing: Syncing,
+) -> Content {
   if number < @page_count() and not @is_empty_page(number) and not is_given_up {
-    return @read(number).content
+    return @read(number, syncing).content
   }
 
   bytes = match @page_at(number) {
@@ -124,13 +131,12 @@ fn Store.save(edit self, records: [Record], changed: [Page]) -> Bool {
   }
 
   @index.log_end = batch.end
-  are_written = @write_pages(changed, syncs: true)
+  are_written = @write_pages(changed) and @sync_pages()
   @save_index()
   are_written
 }
 
+// The log has all that the index does, so a failure is only reported.
 fn Store.save_index(self) {
-  @turn.folder.save(@turn.index, @index.encode()) catch e {
-    Operator.tell(:write_deferred(e.unquoted()))
-  }
+  _ = write_or_report(() => @turn.folder.save(@turn.index, @index.encode()))
 }

@@ -15,12 +15,14 @@ pub fn Store.compact(edit self) {
         == (old @index).chains[record.stamp.number].stamp
   }
 
+  claim are_pages_synced_or_reported()
+
   @confirm_log()
   var index = Index(Header { ..@index.header, generation: @index.header.generation + 1 })
   var batch = Batch.for_new_log(index.header)
-  _ = @with_one_sync(db => db.turn.folder.save_with(db.turn.log, add => {
+  _ = @with_one_sync((db, syncing) => db.turn.folder.save_with(db.turn.log, add => {
     for number in 0..db.page_count() {
-      current = db.read(number) catch loss { db.stand_in(number, loss) }
+      current = db.read(number, syncing) catch loss { db.stand_in(number, loss) }
       link = batch.add_record(chain.image_record(current, none))
       if not index.add(link) { panic("a new index takes each page's image in turn") }
       add(batch.drain())

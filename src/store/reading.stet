@@ -33,7 +33,7 @@ spec fn Store.has_intact(self, links: [Link]) -> Bool {
 }
 
 // Returns the page's newest version, which is first rebuilt if it fails its check.
-pub fn Store.read(self, number: PageNumber) -> Page fails Loss {
+pub fn Store.read(self, number: PageNumber, syncing: Syncing = sync_at_once) -> Page fails Loss {
   claim if succeeds {
     result.number == number and result.version == @index.chains[number].stamp.version
   }
@@ -53,7 +53,7 @@ pub fn Store.read(self, number: PageNumber) -> Page fails Loss {
   claim before PageFile.read(_, wanted) { wanted == number }
   claim LogFile.record_at.calls.size <= @index.header.chain_limit + 1
 
-  claim @defers_syncs or are_pages_synced_or_reported()
+  claim syncing.is_shared or are_pages_synced_or_reported()
 
   // No damage is passed over in silence.
   claim fails
@@ -64,13 +64,13 @@ pub fn Store.read(self, number: PageNumber) -> Page fails Loss {
 
   match @check(number) {
     :sound(found) => found
-    :damaged(damage) => @repair(number, damage).rebuilt
+    :damaged(damage) => @repair(number, damage, syncing).rebuilt
   }
 }
 
 data Repaired { rebuilt: Page, is_written: Bool }
 
-fn Store.repair(self, number: PageNumber, damage: Damage) -> Repaired fails Loss {
+fn Store.repair(self, number: PageNumber, damage: Damage, syncing: Syncing) -> Repaired fails Loss {
   claim if succeeds {
     any Operator.tell(event) returned _ { event is :repaired(repair) and repair.number == number }
   }
@@ -95,36 +95,22 @@ fn Store.repair(self, number: PageNumber, damage: Damage) -> Repaired fails Loss
 
   if damage is :ahead(found) { fail Loss.ahead_of_log(number, found) }
   rebuilt = @rebuild(number) catch broken { fail Loss.broken_chain(damage, broken) }
-
-  // The log has just been read, so a disk that only faltered will read the page now.
-  latest: Verdict = if damage is :refused { @check(number) } else { :damaged(damage) }
-  if latest is :damaged(:ahead(found)) { fail Loss.ahead_of_log(number, found) }
+  may_write = damage is not :refused or @reads_on_retry(number)
   changes = @index.chains[number].length
   Operator.tell(:repaired(Repair { number, damage, version: rebuilt.version, changes }))
-  if latest is :damaged(:refused) {
-    Operator.tell(:refused_page_kept(number))
-    return Repaired { rebuilt, is_written: false }
-  }
-
-  is_written = @write_pages([rebuilt], syncs: not @defers_syncs)
+  if not may_write { Operator.tell(:refused_page_kept(number)) }
+  is_written = may_write and @write_back(rebuilt, syncing)
   Repaired { rebuilt, is_written }
 }
 
-// Runs work that may repair many pages, and then syncs them all at once. Returns whether that
-// succeeded. A crash before then loses nothing, since the log can rebuild them again.
-pub fn Store.with_one_sync<E>(edit self, work: fn(edit Store) fails E) -> Bool {
-  @defers_syncs = true
-  work(edit self) catch e {
-    _ = @end_deferring()
-    fail e
+// Whether a page that was refused can be read now, as it will if the disk only faltered, since its
+// chain has just been read. It fails if the page turns out to be ahead.
+fn Store.reads_on_retry(self, number: PageNumber) -> Bool fails Loss {
+  match @check(number) {
+    :damaged(:ahead(found)) => fail Loss.ahead_of_log(number, found)
+    :damaged(:refused) => false
+    else => true
   }
-
-  @end_deferring()
-}
-
-fn Store.end_deferring(edit self) -> Bool {
-  @defers_syncs = false
-  @write_pages([], syncs: true)
 }
 
 // Rebuilds the page from the log, and writes nothing.

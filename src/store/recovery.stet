@@ -21,13 +21,19 @@ fn Store.recover(edit self, header: Header?, saved_index: SavedIndex) {
     Operator.tell(:index_caught_up(commits))
   }
 
-  _ = @with_one_sync(
-    db => for number in touched {
-      _ = db.read(number) catch loss { Operator.tell(:lost(loss)) }
-    }
-  )
-
+  @repair_all(touched)
   @save_index()
+}
+
+// Repairs those of these pages that need it, and reports any that are lost.
+fn Store.repair_all(edit self, numbers: Set<PageNumber>) {
+  claim are_pages_synced_or_reported()
+
+  _ = @with_one_sync((db, syncing) => {
+    for number in numbers {
+      _ = db.read(number, syncing) catch loss { Operator.tell(:lost(loss)) }
+    }
+  })
 }
 
 // Fails if the index may still lack saved work, now that it has caught up with this many commits.

@@ -16,10 +16,12 @@ pub data Scrubbed {
 // Checks every page and every chain, and mends each from the other. Reading a sound page doesn't
 // look at its chain, so this is what finds a quiet page's broken chain before it's needed.
 pub fn Store.scrub(edit self) -> Scrubbed {
+  claim are_pages_synced_or_reported()
+
   var counts = Scrubbed {}, reimaged = List<Page>()
   is_synced = @with_one_sync(
-    db => for number in 0..db.page_count() {
-      if db.scrub_page(number, edit counts) is some(image) { reimaged.push(image) }
+    (db, syncing) => for number in 0..db.page_count() {
+      if db.scrub_page(number, syncing, edit counts) is some(image) { reimaged.push(image) }
     }
   )
 
@@ -43,7 +45,7 @@ pub fn Store.scrub(edit self) -> Scrubbed {
 }
 
 // Counts the page, or else returns it because it needs a fresh image.
-fn Store.scrub_page(self, number: PageNumber, edit counts: Scrubbed) -> Page? {
+fn Store.scrub_page(self, number: PageNumber, syncing: Syncing, edit counts: Scrubbed) -> Page? {
   damage = match @check(number) {
     :damaged(found) => found
     :sound(current) => {
@@ -57,7 +59,7 @@ fn Store.scrub_page(self, number: PageNumber, edit counts: Scrubbed) -> Page? {
     }
   }
 
-  is_written = (@repair(number, damage).is_written) catch loss {
+  is_written = (@repair(number, damage, syncing).is_written) catch loss {
     blank = @stand_in(number, loss) catch _ {
       Operator.tell(:lost(loss))
       counts.lost += 1
