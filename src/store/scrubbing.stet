@@ -13,27 +13,26 @@ pub data Scrubbed {
   refused: Int = 0,
 }
 
+// What a scrub found at one page.
+type Finding =
+  | sound
+  | written_back       // It was rebuilt and written, and awaits the shared sync.
+  | needs_image(Page)  // It's sound or free, but its chain is broken.
+  | unwritten(Damage)  // No data is lost, but it couldn't or mustn't be written.
+  | lost(Loss)
+
 // Checks every page and every chain, and mends each from the other. Reading a sound page doesn't
 // look at its chain, so this is what finds a quiet page's broken chain before it's needed.
 pub fn Store.scrub(edit self) -> Scrubbed {
   claim are_pages_synced_or_reported()
 
-  var counts = Scrubbed {}, reimaged = List<Page>()
-  is_synced = @with_one_sync(
-    (db, syncing) => for number in 0..db.page_count() {
-      if db.scrub_page(number, syncing, edit counts) is some(image) { reimaged.push(image) }
-    }
-  )
+  var findings = List<Finding>()
+  are_repairs_synced = @with_one_sync((db, syncing) => {
+    for number in 0..db.page_count() { findings.push(db.scrub_page(number, syncing)) }
+  })
 
-  if not is_synced { counts.unwritten += replace(edit counts.repaired, 0) }
-
-  for edit each in reimaged { each.version += 1 }
-  images = reimaged.map(after => chain.image_record(after, @index.chains[after.number].head))
-  if @save(images, reimaged) {
-    counts.reimaged += reimaged.size
-  } else {
-    counts.unwritten += reimaged.size
-  }
+  are_images_written = @save_fresh_images(findings)
+  counts = tally(findings, are_repairs_synced, are_images_written)
 
   // Damage that no chain runs through would still stop the index from being rebuilt.
   if counts.lost == 0 and not @is_log_whole() {
@@ -44,37 +43,68 @@ pub fn Store.scrub(edit self) -> Scrubbed {
   counts
 }
 
-// Counts the page, or else returns it because it needs a fresh image.
-fn Store.scrub_page(self, number: PageNumber, syncing: Syncing, edit counts: Scrubbed) -> Page? {
-  damage = match @check(number) {
-    :damaged(found) => found
+fn Store.scrub_page(self, number: PageNumber, syncing: Syncing) -> Finding {
+  match @check(number) {
     :sound(current) => {
-      if @chain_break(number) is some(broken) {
-        Operator.tell(:chain_broken(broken))
-        return current
+      broken = @chain_break(number) else return :sound
+      Operator.tell(:chain_broken(broken))
+      :needs_image(current)
+    }
+    :damaged(damage) => {
+      repaired = @repair(number, damage, syncing) catch loss {
+        return @scrub_beyond_repair(number, damage, loss)
       }
 
-      counts.sound += 1
-      return none
+      if repaired.is_written { :written_back } else { :unwritten(damage) }
+    }
+  }
+}
+
+// A page that can't be rebuilt is lost, unless it's free.
+fn Store.scrub_beyond_repair(self, number: PageNumber, damage: Damage, loss: Loss) -> Finding {
+  blank = @stand_in(number, loss) catch Loss(_) {
+    Operator.tell(:lost(loss))
+    return :lost(loss)
+  }
+
+  if damage is not :refused { return :needs_image(blank) }
+  Operator.tell(:refused_page_kept(number))
+  :unwritten(damage)
+}
+
+// Gives each page that needs it a fresh image, in one commit. Returns whether they were written to
+// the file of pages too.
+fn Store.save_fresh_images(edit self, findings: [Finding]) -> Bool {
+  reimaged = findings.filter_map(finding => {
+    :needs_image(current) = finding else return none
+    Page { ..current, version: current.version + 1 }
+  })
+
+  images = reimaged.map(after => chain.image_record(after, @index.chains[after.number].head))
+  @save(images, reimaged)
+}
+
+// A page counts as mended only once that's durable.
+fn tally(findings: [Finding], are_repairs_synced: Bool, are_images_written: Bool) -> Scrubbed {
+  var counts = Scrubbed {}
+  for finding in findings {
+    match finding {
+      :sound => counts.sound += 1
+      :written_back if are_repairs_synced => counts.repaired += 1
+      :needs_image(_) if are_images_written => counts.reimaged += 1
+      :written_back | :needs_image(_) => counts.unwritten += 1
+      :unwritten(damage) => {
+        counts.unwritten += 1
+        if damage is :refused { counts.refused += 1 }
+      }
+      :lost(loss) => {
+        counts.lost += 1
+        if loss.is_refused() { counts.refused += 1 }
+      }
     }
   }
 
-  is_written = (@repair(number, damage, syncing).is_written) catch loss {
-    blank = @stand_in(number, loss) catch _ {
-      Operator.tell(:lost(loss))
-      counts.lost += 1
-      if loss.is_refused() { counts.refused += 1 }
-      return none
-    }
-
-    if damage is not :refused { return blank }
-    Operator.tell(:refused_page_kept(number))
-    false
-  }
-
-  if is_written { counts.repaired += 1 } else { counts.unwritten += 1 }
-  if damage is :refused and not is_written { counts.refused += 1 }
-  none
+  counts
 }
 
 // Returns why the page couldn't be rebuilt, if it couldn't.
