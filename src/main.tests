@@ -5,7 +5,10 @@ import io
 import server/scenarios {
   CommandResult, check_all_or_nothing, check_concurrent, read_file_bytes, run_command, write_file,
 }
+import random
 import sim
+import ./commands { may_be_added }
+import ./store
 
 // The store has one page, which is at version 2: an image and one change.
 fn with_catalog(scene: fn()) {

@@ -13,14 +13,16 @@ import ./page_file { PageFile }
 import ./page_index { Index }
 import ./store_folder { StoreFolder, Turn }
 
-// Why a command couldn't use the store at all.
-pub table StoreError | message: Str {
-  already_exists     | "there's already a store there"
-  not_a_store        | "there's no store there"
-  different_stores   | "the log and the index are from different stores"
-  index_and_log_lost | "the index is damaged or outdated, and the log is too damaged to rebuild it"
-  refused_at_open    | "the disk wouldn't read the index or the log's header, so the store can't open"
-  refused_in_salvage | "the disk wouldn't read, so nothing was given up"
+// Why a command couldn't use the store at all, and whether that may mean that data is lost.
+pub table StoreError | may_mean_loss: Bool | message: Str {
+  already_exists     | false               | "there's already a store there"
+  not_a_store        | false               | "there's no store there"
+  different_stores   | false               | "the log and the index are from different stores"
+  index_and_log_lost | true
+    | "the index is damaged or outdated, and the log is too damaged to rebuild it"
+  refused_at_open    | true
+    | "the disk wouldn't read the index or the log's header, so the store can't open"
+  refused_in_salvage | true                | "the disk wouldn't read, so nothing was given up"
 }
 
 // A folder has no store, but has something else under these of a store's names.
