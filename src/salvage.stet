@@ -1,15 +1,32 @@
 // Gives up a store's lost pages, keeps every row that it can, and records where rows may be gone.
+//
+// A lost branch cuts off all that's below it, so the leaves are found without going by the tree.
+// These are the steps, with the terms that the modules in salvage/ share.
+//
+// 1. fragments.stet sorts all pages into *fragments*. Each is a run of linked pages that no sound
+//    page links to, and ends where its blob does, or with a lost page. What came after a lost page
+//    in a blob is a *remnant*. It may hold any bytes, so it can look like a node. A page's *mark*
+//    says whether it begins a blob, but older pages have none.
+// 2. subtrees.stet finds the *trunk*, which is all that can still be reached from the root. It
+//    stops at each *hole*, which is a node with a lost page.
+// 3. doubts.stet judges the *loose* nodes, which are the other fragments that look like nodes from
+//    below a hole. Each is either *true*, or is really a remnant, and so an *impostor*. It's
+//    *trusted* if it's whole and surely true.
+// 4. guesses.stet fills each hole whose branch can be guessed, and steps 2 and 3 are then repeated.
+// 5. survey.stet places the *orphans* below the trunk's holes. An orphan is a trusted node with all
+//    that it leads to. The trunk's and the orphans' leaves are kept, and any other loose leaf is
+//    *doubtful*, and is left out. Each range of keys where rows may be gone is a *gap*.
 import ./blobs { Draft }
 import ./catalog
 import ./disk
 import ./events { Operator }
-import ./fragments
+import ./salvage/fragments
 import ./gaps
-import ./guesses
+import ./salvage/guesses
 import ./key_ranges { KeyRange }
 import ./page { PageNumber }
 import ./store { StoreError, Scrubbed, Store, RefusedLog }
-import ./survey
+import ./salvage/survey
 
 // Returns the counts of the scrub that it ends with.
 pub fn run(edit db: Store) -> Scrubbed {

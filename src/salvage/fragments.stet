@@ -1,12 +1,10 @@
-// Sorts all of a store's pages into fragments, without going by the tree.
-//
-// A fragment is a run of linked pages that no sound page links to. It ends where its blob does, or
-// with a lost page.
-import ./blobs { Mark }
-import ./catalog
-import ./node { Entry, Kind }
-import ./page { PageNumber }
-import ./store { Store }
+// Sorts all of a store's pages into fragments, without going by the tree. salvage.stet defines the
+// terms.
+import ../blobs { Mark }
+import ../catalog
+import ../node { Entry, Kind }
+import ../page { PageNumber }
+import ../store { Store }
 
 // What a fragment looks like. Unless it's marked, one that looks like a node may be a remnant.
 pub type Shape =

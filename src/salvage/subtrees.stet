@@ -1,9 +1,10 @@
-// What can be reached from one node, as far as the lost pages allow.
-import ./catalog
+// What can be reached from one node, as far as the lost pages allow. From the root, that's the
+// trunk. salvage.stet defines the terms.
+import ../catalog
 import ./fragments { Fragments }
-import ./key_ranges { KeyRange }
-import ./node { Kind }
-import ./page { PageNumber }
+import ../key_ranges { KeyRange }
+import ../node { Kind }
+import ../page { PageNumber }
 
 // `from` is the least key that's known to be looked for in it.
 pub data Leaf { first: PageNumber, from: List<u8> }

@@ -1,12 +1,12 @@
-// Tells true nodes from remnants that look like them, among the fragments that the root doesn't
-// lead to.
+// Tells true nodes from impostors, among the fragments that aren't in the trunk, which is what the
+// root still leads to. salvage.stet defines the terms.
 //
 // A mark settles that. Without one, a fragment is trusted only if it can't be a remnant whatever
 // the rows held. Each remnant needs a lost page of its own before it, and most lost pages are too
 // short to have had a next one.
-import ./catalog
+import ../catalog
 import ./fragments { Fragments, Shape }
-import ./page { PageNumber }
+import ../page { PageNumber }
 import ./subtrees { Subtree }
 
 // `nodes` are those that may be nodes, and `trusted` those that surely are whole ones.
@@ -18,15 +18,8 @@ pub fn judge(found: Fragments, trunk: Subtree) -> Loose {
     if not trunk.nodes.has(first) and fits_below(trunk, fragment.shape) { nodes.add(first) }
   }
 
-  // At most this many of the nodes are really remnants.
-  known_remnants = found.count((first, fragment) => {
-    not trunk.nodes.has(first) and not nodes.has(first) and fragment.shape is not :gap_record
-  })
-
-  impostors = found.count((_, fragment) => fragment.may_have_remnant) - known_remnants
-
-  // With just one, a branch's child is true either because the branch is, or because it isn't.
-  vouched = if impostors == 1 { children_among(found, nodes) } else { Set<PageNumber>() }
+  impostors = most_impostors(found, trunk, nodes)
+  vouched = surely_true_children(found, nodes, impostors)
   is_leaf_cut = may_have_cut_leaf(found, trunk, has_true_node: nodes.size > impostors)
 
   trusted = nodes.keys().filter(first => {
@@ -37,6 +30,29 @@ pub fn judge(found: Fragments, trunk: Subtree) -> Loose {
   })
 
   Loose { nodes, trusted }
+}
+
+// Returns how many of the loose nodes may be impostors. There's at most one remnant for each lost
+// page that may have had a next one, and some of the remnants are plain to see.
+fn most_impostors(found: Fragments, trunk: Subtree, loose: Set<PageNumber>) -> Int {
+  known_remnants = found.count((first, fragment) => {
+    not trunk.nodes.has(first) and not loose.has(first) and fragment.shape is not :gap_record
+  })
+
+  found.count((_, fragment) => fragment.may_have_remnant) - known_remnants
+}
+
+// If there can be only one impostor, every node that another loose branch points to is true:
+// - If that branch is true, so are its children.
+// - If it isn't, then it's the one impostor, so every other loose node is true.
+//
+// With two impostors, one could point to the other.
+fn surely_true_children(
+  found: Fragments,
+  loose: Set<PageNumber>,
+  impostors: Int,
+) -> Set<PageNumber> {
+  if impostors == 1 { children_among(found, loose) } else { Set() }
 }
 
 // Returns the pages that any of these nodes points to, apart from its own.

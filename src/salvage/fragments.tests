@@ -1,7 +1,7 @@
 import system { FakeDisk }
-import ./events { Operator }
-import ./helpers { Listener, forged_value, lose_page, new_store, unmark }
-import ./node { Edit }
+import ../events { Operator }
+import ../helpers { Listener, forged_value, lose_page, new_store, unmark }
+import ../node { Edit }
 
 with Operator = Listener {}, Fs, Disk, FileInfo, FileControl = FakeDisk.new()
 

@@ -1,13 +1,13 @@
 // A lost branch can often be guessed, since its keys are its children's first ones until those are
 // deleted. The index still has its checksum, so a guess can be confirmed as a rebuild is. Nothing
-// below that branch is then in doubt.
-import ./blobs { Mark, Piece }
-import ./catalog
+// below that branch is then in doubt. salvage.stet defines the terms.
+import ../blobs { Mark, Piece }
+import ../catalog
 import ./doubts
 import ./fragments { Fragment, Fragments }
-import ./node { Entry }
-import ./page { Page, PageNumber, Stamp }
-import ./store { Store }
+import ../node { Entry }
+import ../page { Page, PageNumber, Stamp }
+import ../store { Store }
 import ./subtrees
 
 // Puts each branch that's confirmed in place of its broken fragment.
