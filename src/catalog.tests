@@ -2,19 +2,12 @@ import io
 import random
 import system { FakeDisk }
 import ./events { Operator }
-import ./faults
-import ./helpers { Listener, new_store }
+import ./helpers { Files, Listener, all_rows, lose_page, new_store, put_back }
 
 with Operator = Listener {}, Fs, Disk, FileInfo, FileControl = FakeDisk.new()
 
 // Long keys make a deep tree from few entries.
 fn key_of(id: Int, padding: Size = 0) -> List<u8> { concat([id.zero_pad(3), ".".repeat(padding)]) }
-
-fn scanned(db: Store, range: KeyRange = KeyRange {}) -> List<Entry> {
-  var found = List<Entry>()
-  expect scan(db, range, entry => found.push(entry)) == []
-  found
-}
 
 fn set_all(edit db: Store, count: Size, value: List<u8>?) {
   apply(edit db, List.filled_by(count, id => Edit { key: key_of(id), value }))
@@ -27,7 +20,7 @@ fn pages_below(db: Store, first: PageNumber) -> List<PageNumber> {
 }
 
 test "the catalog agrees with a plain map, and leaks no page" (seed: u32) {
-  var db = new_store(), model = Map<List<u8>, List<u8>>(), rng = random.new(seed)
+  var db = new_store(), model = Model(), rng = random.new(seed)
   padding = [0, 1200, 5000][rng.below(3)]
   for _ in 0..10 {
     delete_chance = [0.1, 0.5, 0.95][rng.below(3)]
@@ -44,10 +37,10 @@ test "the catalog agrees with a plain map, and leaks no page" (seed: u32) {
     }
 
     apply(edit db, edits)
-    expected = model.keys().sorted().map(key => Entry { key, value: model[key] })
-    expect scanned(db) == expected
+    expected = entries_of(model)
+    expect all_rows(db) == expected
     (from, to) = (key_of(rng.below(24), padding), key_of(rng.below(24), padding))
-    expect scanned(db, KeyRange { from, to }) == expected.filter(entry => from <= entry.key < to)
+    expect all_rows(db, KeyRange { from, to }) == expected.filter(entry => from <= entry.key < to)
     expect get(db, from) == model.get(from)
 
     used = pages_below(db, root_page)
@@ -61,11 +54,11 @@ test "the catalog agrees with a plain map, and leaks no page" (seed: u32) {
 
 test "an emptied catalog reuses its pages" {
   var db = new_store()
-  expect scanned(db) == [] and get(db, "000") is none
+  expect all_rows(db) == [] and get(db, "000") is none
   set_all(edit db, 100, List.filled(200, u8(1)))
   pages = db.page_count()
   set_all(edit db, 100, none)
-  expect scanned(db) == []
+  expect all_rows(db) == []
   set_all(edit db, 100, List.filled(200, u8(2)))
   expect db.page_count() == pages
 }
@@ -134,10 +127,10 @@ fn damage(name: Str, earlier: [u8], edit rng: random.Rng) {
 }
 
 test "no answer is wrong or refused, whichever one file is damaged between scrubs" (seed: u32) {
-  var model = Map<List<u8>, List<u8>>(), rng = random.new(seed)
+  var model = Model(), rng = random.new(seed)
   limit = u32(rng.below(4))
   _ = new_store(limit)
-  var snapshots = List<Map<Text, List<u8>>>()
+  var snapshots = List<Files>()
   for round in 0..12 {
     snapshots.push(Fs.files)
     var db = store.open("db")
@@ -147,7 +140,7 @@ test "no answer is wrong or refused, whichever one file is damaged between scrub
       apply(edit db, [Edit { key, value: model[key] }])
     }
 
-    expect scanned(db) == model.keys().sorted().map(key => Entry { key, value: model[key] })
+    expect all_rows(db) == entries_of(model)
     expect db.scrub().lost == 0
     for number in 0..db.page_count() { expect db.links(number).size <= limit + 1 }
     expect not Operator.events.has(:dropped_unfinished_commit)  // Nothing has crashed.
@@ -161,7 +154,10 @@ test "no answer is wrong or refused, whichever one file is damaged between scrub
 }
 
 type Model = Map<List<u8>, List<u8>>
-type Files = Map<Text, List<u8>>
+
+fn entries_of(model: Model) -> List<Entry> {
+  model.keys().sorted().map(key => Entry { key, value: model[key] })
+}
 
 const key_count = 6
 
@@ -283,7 +279,7 @@ test "each answer is right or is refused, if all three files are damaged" (seed:
   healthy = copy Fs.files
   for _ in 0..4 {
     earlier = snapshots[rng.below(snapshots.size)]
-    for name in ["db/index", "db/pages"] { Fs.files[name] = earlier[name] }
+    put_back("index pages", earlier)
     if rng.chance(0.3) { Fs.files["db/pages"].fill(0) }
 
     var log = copy healthy["db/log"]
@@ -306,10 +302,7 @@ test "upkeep finds data lost just when a scan does, whichever pages are destroye
   }
 
   for number in 0..db.page_count() {
-    if not rng.chance(if db.is_empty_page(number) { 0.7 } else { 0.1 }) { continue }
-    for fault in [faults.Fault.record, :zero] {
-      faults.inject(db, fault, number, edit rng, allows_loss: true)
-    }
+    if rng.chance(if db.is_empty_page(number) { 0.7 } else { 0.1 }) { lose_page(db, number) }
   }
 
   _ = take db
@@ -319,10 +312,6 @@ test "upkeep finds data lost just when a scan does, whichever pages are destroye
   if is_whole { db.compact() } else { expect db.compact() fails Loss.broken_chain(_, _) }
   expect (db.scrub().lost == 0) == is_whole
   expect (expect_right_or_failed(db, model) == 0) == is_whole
-}
-
-fn entries_of(model: Model) -> List<Entry> {
-  model.keys().sorted().map(key => Entry { key, value: model[key] })
 }
 
 test "through crash after crash, the store opens and has each acknowledged change" (seed: u32) {
@@ -352,7 +341,7 @@ test "through crash after crash, the store opens and has each acknowledged chang
     Disk.power_loss_after = -1
 
     var db = store.open("db")
-    found = scanned(db)
+    found = all_rows(db)
     if is_acknowledged or found != entries_of(model) { model = changed }
     expect found == entries_of(model)
     expect db.scrub() is store.Scrubbed { reimaged: 0, lost: 0, .. }
@@ -390,7 +379,7 @@ test "after a crash while compacting, no call that then fails keeps the store fr
     }
 
     was_spared = not replace(edit Fs.failing_calls, []).is_empty()
-    found = scanned(store.open("db"))
+    found = all_rows(store.open("db"))
     expect found == entries_of(changed) or (not is_acknowledged and found == entries_of(model))
     if was_spared {
       expect is_acknowledged

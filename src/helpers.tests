@@ -1,12 +1,19 @@
+// What the tests of several modules share. Their store is in the folder db.
 import io
 import random
-import system { Disk, OpenFile }
+import system { Disk, FakeDisk, OpenFile }
 import ./blobs
+import ./catalog
 import ./events { Event, Operator }
-import ./faults
-import ./node
+import ./faults { Fault }
+import ./gaps
+import ./key_ranges { KeyRange }
+import ./node { Edit, Entry }
 import ./page
+import ./salvage
 import ./store { Store }
+
+with Fs, Disk, FileInfo, FileControl = FakeDisk.new()
 
 pub shared type Listener { pub events: List<Event> = [] }
 
@@ -35,10 +42,28 @@ pub fn two_pages() -> Store {
   made
 }
 
+pub fn entry(key: Str, value: Str) -> Entry {
+  Entry { key: copy key.bytes, value: copy value.bytes }
+}
+
+// Expects no page to be lost.
+pub fn all_rows(db: Store, range: KeyRange = KeyRange {}) -> List<Entry> {
+  var found = List<Entry>()
+  expect catalog.scan(db, range, row => found.push(row)) == []
+  found
+}
+
+pub type Files = Map<Text, List<u8>>
+
+// Restores the store's files that have these names, such as "index pages", from a copy of the disk.
+pub fn put_back(names: Str, earlier: Files) {
+  for name in names.words() { Fs.files["db/{name}"] = earlier["db/{name}"] }
+}
+
 // Destroys both the page and its chain.
-pub fn lose_page(db: Store, number: u32) {
+pub fn lose_page(db: Store, number: u32, chain_fault: Fault = :record) {
   var rng = random.new(1)
-  for fault in [faults.Fault.record, :zero] {
+  for fault in [chain_fault, :zero] {
     faults.inject(db, fault, number, edit rng, allows_loss: true)
   }
 }
@@ -58,8 +83,24 @@ pub fn unmark(edit db: Store, is_chosen: fn(u32) -> Bool) {
 // Returns a long value for this key, whose row's last page holds just the `ending`.
 pub fn forged_value(key: [u8], ending: [u8]) -> List<u8> {
   usual = List.filled(blobs.bytes_per_page, u8('x'))
-  overhead = node.encode(:leaf, [node.Entry { key, value: usual }]).size - usual.size
+  overhead = node.encode(:leaf, [Entry { key, value: usual }]).size - usual.size
   concat([usual[overhead % usual.size..], ending])
+}
+
+pub type Work = scan | put | scrub | salvage | compact | clear_gaps
+
+pub fn try_work(work: Work) {
+  _ = {
+    var db = store.open("db")
+    match work {
+      :scan => _ = catalog.scan(db, KeyRange {}, _ => {})
+      :put => catalog.apply(edit db, [Edit { key: ['z'], value: List.filled(3000, u8('z')) }])
+      :scrub => _ = db.scrub()
+      :salvage => _ = salvage.run(edit db)
+      :compact => db.compact()
+      :clear_gaps => gaps.clear(edit db)
+    }
+  } catch _ {}  // With the disk failing, it may fail in any way.
 }
 
 // Counts the reads of some files, and refuses those from `first` to before `end`.

@@ -8,6 +8,7 @@ import server/scenarios {
 import random
 import sim
 import ./commands { may_be_added }
+import ./helpers { Files, Listener }
 import ./store
 
 // The store has one page, which is at version 2: an image and one change.
@@ -24,8 +25,6 @@ fn with_catalog(scene: fn()) {
 fn file(name: Str, folder: Str = "db") -> List<u8> {
   read_file_bytes("{folder}/{name}") else panic("the store has this file")
 }
-
-fn all_files() -> List<List<u8>> { ["pages", "log", "index"].map(name => file(name)) }
 
 fn flip_bit(name: Str, at: Size) {
   var bytes = file(name)
@@ -119,9 +118,9 @@ test "a fault is injected by one command, and repaired by the next" with scenari
       == CommandResult { stderr: "pagemend: injected a fault: zeroed page 0\n" }
     expect run_command("db scrub").stdout == "pages: 0 sound, 1 repaired, 0 reimaged, 0 lost\n"
 
-    expect run_command("db inject image 0").exit_code == 0
+    expect answer("inject image 0") == (0, "")
     expect run_command("db inject flip 0").exit_code == 2
-    expect run_command("db inject flip 0 --allow-loss").exit_code == 0
+    expect answer("inject flip 0 --allow-loss") == (0, "")
     expect run_command("db get M31").exit_code == 3
   })
 }
@@ -224,12 +223,12 @@ test "an unchecked scan reads a store that refuses to open, and changes nothing"
     write_file("db/index", "damaged")
     expect run_command("db scan") == complaint(3, store.StoreError.index_and_log_lost.message)
 
-    files = all_files()
+    files = files_in("db")
     warned = complaint(3, "this scan is unchecked, so rows may be outdated or missing")
     expect run_command("db scan --unchecked")
       == CommandResult { ..warned, stdout: "M31\tspiral\nM87\telliptical\n" }
     expect run_command("db scan --unchecked --from M4 --to M87") == warned
-    expect all_files() == files
+    expect files_in("db") == files
   })
 }
 
@@ -308,10 +307,11 @@ fn with_four_leaves(scene: fn()) {
 
 fn long_rows(keys: [Text]) -> Text { keys.map(key => "{key}\t{"x".repeat(2500)}\n").join("") }
 
-fn lose_page(number: Int) {
-  for fault in ["image {number}", "zero {number} --allow-loss"] {
-    expect answer("inject {fault}") == (0, "")
-  }
+fn lose_pages(numbers: [u32], chain_fault: Fault = :image) {
+  scenarios.main_host().run_function(() => with Operator = Listener {} {
+    db = store.open("db")
+    for number in numbers { helpers.lose_page(db, number, chain_fault) }
+  })
 }
 
 fn answer(command: Str) -> (Int, Text) {
@@ -321,7 +321,7 @@ fn answer(command: Str) -> (Int, Text) {
 
 test "after a salvage, a lost leaf's keys can be written, and are known to be lost" with scenarios {
   with_four_leaves(() => {
-    lose_page(2)
+    lose_pages([2])
     expect answer("salvage") == (3, "M31\tM42\n")
     expect run_command("db put M33 spiral") == CommandResult {}
     expect run_command("db get M31")
@@ -334,7 +334,7 @@ test "after a salvage, a lost leaf's keys can be written, and are known to be lo
 
 test "a gap changes the answers for just its keys, until it's cleared" with scenarios {
   with_four_leaves(() => {
-    lose_page(2)
+    lose_pages([2])
     expect answer("salvage").0 == 3
     expect answer("put M31 spiral") == (0, "") and answer("get M31") == (0, "spiral\n")
     expect run_command("db scan --from M2 --to M32") == CommandResult {
@@ -359,26 +359,26 @@ test "a gap changes the answers for just its keys, until it's cleared" with scen
 
 test "a lost root costs no row, and new gaps join old ones" with scenarios {
   with_four_leaves(() => {
-    lose_page(0)
+    lose_pages([0])
     expect answer("salvage") == (0, "")
     expect answer("scan") == (0, long_rows(["M1", "M31", "M42", "M51"]))
 
-    for number in [1, 4] { lose_page(number) }
+    lose_pages([1, 4])
     expect answer("salvage") == (3, "\tM31\nM51\t\n")
-    lose_page(0)
+    lose_pages([0])
     expect answer("salvage") == (3, "\tM31\nM51\t\n")
-    lose_page(2)
+    lose_pages([2])
     expect answer("salvage") == (3, "\tM42\nM51\t\n")
     expect answer("scan") == (3, long_rows(["M42"]))
   })
 }
 
 test "if the gaps' record is lost, every key is in a gap, and salvage records it" with scenarios {
-  record_page = each(2, 5)
+  record_page = each(u32(2), 5)
   with_four_leaves(() => {
-    lose_page(2)
+    lose_pages([2])
     expect answer("salvage").0 == 3
-    lose_page(record_page)
+    lose_pages([record_page])
     for _ in 0..2 {
       expect answer("gaps") == (0, "\t\n") and answer("get Z").0 == 3
       expect answer("scan --from M5") == (3, long_rows(["M51"]))
@@ -390,7 +390,7 @@ test "if the gaps' record is lost, every key is in a gap, and salvage records it
 test "salvage gives up nothing if a page is ahead, or the store won't open" with scenarios {
   ahead = each(some(u32(1)), some(u32(5)), none)
   with_four_leaves(() => {
-    lose_page(2)
+    lose_pages([2])
     message = if ahead is some(number) {
       var pages = file("pages")
       at = Int(number) * page.size
@@ -403,16 +403,16 @@ test "salvage gives up nothing if a page is ahead, or the store won't open" with
       "{store.StoreError.index_and_log_lost.message}"
     }
 
-    files = all_files()
+    files = files_in("db")
     expect run_command("db salvage") == complaint(3, message)
-    expect all_files() == files
+    expect files_in("db") == files
   })
 }
 
 // `gaps` is read first, so that the recovery's reports don't count as part of a scan's refusal.
 test "whatever fails, a salvage happens whole or not at all" with scenarios {
   with_four_leaves(() => {
-    lose_page(0)
+    lose_pages([0])
     check_all_or_nothing("db salvage", reads: ["db gaps", "db scan"], ignored_files: [
       "db/log", "db/index",
     ])
@@ -422,7 +422,7 @@ test "whatever fails, a salvage happens whole or not at all" with scenarios {
 // A page whose write failed is rebuilt when it's next read, and only compacting reads a freed one.
 test "whatever fails, the gaps are all cleared or all kept" with scenarios {
   with_four_leaves(() => {
-    for number in [1, 3] { lose_page(number) }
+    lose_pages([1, 3])
     expect answer("salvage").0 == 3
     check_all_or_nothing(
       "db gaps --clear",
@@ -435,7 +435,7 @@ test "whatever fails, the gaps are all cleared or all kept" with scenarios {
 test "a salvage and another command act as if one ran after the other" with scenarios {
   other = each("salvage", "put M33 spiral", "get M31", "gaps --clear", "scan --unchecked")
   with_four_leaves(() => {
-    for number in [0, 2] { lose_page(number) }
+    lose_pages([0, 2])
     check_concurrent("db salvage", "db {other}", reads: ["db scan", "db gaps"])
   })
 }
@@ -460,7 +460,7 @@ test "an append adds to a value or creates it, and repairs a page on its way" wi
 
 test "an append that's empty, or that put would refuse, changes nothing" with scenarios {
   with_catalog(() => {
-    files = all_files()
+    files = files_in("db")
     expect run_command("db append M31 ''") == CommandResult {}
     for folder in ["db", "other"] {
       for row in ["'a\tb' c", "'a\nb' ''", "M31 'b\nc'", "'a\tb' 'b\nc'"] {
@@ -470,7 +470,7 @@ test "an append that's empty, or that put would refuse, changes nothing" with sc
     }
 
     expect run_command("other append M31 a") == complaint(2, "there's no store there")
-    expect all_files() == files
+    expect files_in("db") == files
   })
 }
 
@@ -495,24 +495,24 @@ test "appends agree with a plain map" (seed: u32) with scenarios {
 test "an append never takes a row that may be lost for an empty one" with scenarios {
   text = each("note", "''")
   with_four_leaves(() => {
-    lose_page(2)
+    lose_pages([2])
     unsalvaged = run_command("db append M31 {text}")
     expect unsalvaged.exit_code == 3 and unsalvaged == run_command("db get M31")
 
     expect answer("salvage") == (3, "M31\tM42\n")
-    files = all_files()
+    files = files_in("db")
     for key in ["M31", "M33"] {
       expect run_command("db append {key} {text}")
         == complaint(3, "the key may have been lost, as it's in the gap from 'M31' to before 'M42'")
     }
 
-    expect all_files() == files
+    expect files_in("db") == files
   })
 }
 
 test "a gap holds up appends to just its missing keys, until it's cleared" with scenarios {
   with_four_leaves(() => {
-    lose_page(2)
+    lose_pages([2])
     expect answer("salvage") == (3, "M31\tM42\n")
     for command in [
       "append M3 below", "delete M42", "append M42 above", "put M31 re", "append M31 loaded",
@@ -528,9 +528,9 @@ test "a gap holds up appends to just its missing keys, until it's cleared" with 
 
 test "if the gaps' record is lost, an append adds to rows, but creates none" with scenarios {
   with_four_leaves(() => {
-    lose_page(2)
+    lose_pages([2])
     expect answer("salvage").0 == 3
-    lose_page(5)
+    lose_pages([5])
     expect answer("append Z note") == (3, "") and answer("get Z") == (3, "")
     expect run_command("db append M51 y") == CommandResult {}
     expect answer("get M51") == (0, "{"x".repeat(2500)}y\n")
@@ -604,9 +604,9 @@ test "an append that's saved succeeds, even if standard output has failed" with 
 }
 
 // Every file below the folder, by its name there.
-fn files_in(folder: Str) -> Map<Text, List<u8>> {
+fn files_in(folder: Str) -> Files {
   scenarios.main_host().edit_disk(disk => {
-    var found = Map<Text, List<u8>>()
+    var found = Files()
     for path, bytes in disk.files {
       if path.strip_prefix("{folder}/") is some(name) { found[name] = bytes }
     }
@@ -615,7 +615,7 @@ fn files_in(folder: Str) -> Map<Text, List<u8>> {
   })
 }
 
-fn write_files(folder: Str, files: Map<Text, List<u8>>) {
+fn write_files(folder: Str, files: Files) {
   for name, bytes in files { write_file("{folder}/{name}", bytes) }
 }
 
@@ -875,12 +875,12 @@ test "a store from before ids still opens, and is told from a newer one" with sc
 
 test "if the disk won't read at all, salvage says so and gives up nothing" with scenarios {
   with_catalog(() => {
-    files = all_files()
+    files = files_in("db")
     failures = List.filled_by(3, at => "error(Disk.read_at, {at + 1}, failed(other))")
     salvaged = simulate(replay: failures.join(", "), () => run_command("db salvage"))
     expect salvaged.exit_code == 3 and salvaged.stdout == ""
     expect salvaged.stderr.ends_with("the disk wouldn't read, so nothing was given up\n")
-    expect all_files() == files
+    expect files_in("db") == files
   })
 }
 

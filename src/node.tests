@@ -1,4 +1,4 @@
-fn entry(key: Str, value: Str) -> Entry { Entry { key: copy key.bytes, value: copy value.bytes } }
+import ./helpers { entry }
 
 test "a node reads back, and has the size that splitting counts on" (node: Node) {
   bytes = encode(node.kind, node.entries)

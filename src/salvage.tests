@@ -1,7 +1,10 @@
 import io
 import random { Rng }
 import system { FakeDisk }
-import ./helpers { FalteringDisk, Listener, forged_value, lose_page, new_store, unmark }
+import ./helpers {
+  FalteringDisk, Files, Listener, Work, all_rows, forged_value, lose_page, new_store, try_work,
+  unmark,
+}
 import ./node { Edit, Entry }
 import ./unchecked
 
@@ -61,12 +64,6 @@ fn truth_of(db: Store, key: Key) -> Truth {
     at = found.entries.find_last_where(child => child.key <= key) else 0
     first = found.entries[at].value.load_le32(0)
   }
-}
-
-fn all_rows(db: Store) -> List<Entry> {
-  var found = List<Entry>()
-  expect catalog.scan(db, KeyRange {}, entry => found.push(entry)) == []
-  found
 }
 
 fn lose_some(db: Store, truths: [Truth], edit rng: Rng) -> Set<PageNumber> {
@@ -192,13 +189,6 @@ fn damaged_store(edit rng: Rng) -> List<Truth> {
   truths
 }
 
-fn try_to_salvage() {
-  _ = {
-    var db = store.open("db")
-    _ = run(edit db)
-  } catch _ {}  // With the disk failing, it may fail in any way.
-}
-
 fn salvaged() -> (List<Entry>, List<KeyRange>) {
   var db = store.open("db")
   _ = run(edit db)
@@ -240,13 +230,13 @@ test "wherever the power fails, no answer is wrong, and a second salvage finishe
   check_each_interruption(edit rng, step => {
     Disk.power_loss_after = step
     changes_before = Fs.changes_tried
-    try_to_salvage()
+    try_work(:salvage)
     was_stopped = Fs.changes_tried - changes_before >= step
     Disk.restart(crashes.below(1000))
 
     // The next one may be cut off too.
     Disk.power_loss_after = crashes.below(30)
-    try_to_salvage()
+    try_work(:salvage)
     Disk.restart(crashes.below(1000))
     Disk.power_loss_after = -1
     was_stopped
@@ -258,7 +248,7 @@ test "a disk that fails any two calls in a row costs no more rows or gaps" (seed
   var rng = random.new(seed)
   check_each_interruption(edit rng, step => {
     Fs.failing_calls = [step, 0]
-    try_to_salvage()
+    try_work(:salvage)
     replace(edit Fs.failing_calls, []).size < 2
   })
 }
@@ -273,24 +263,8 @@ test "however long the disk won't read, a salvage keeps a sound row" {
   expect all_rows(db) == [Entry { key: ['a'], value: ['1'] }] and gaps.read(db) == []
 }
 
-type Work = scan | put | scrub | salvage | compact | clear_gaps
-
-fn try_work(work: Work) {
-  _ = {
-    var db = store.open("db")
-    match work {
-      :scan => _ = catalog.scan(db, KeyRange {}, _ => {})
-      :put => catalog.apply(edit db, [Edit { key: ['z'], value: List.filled(3000, u8('z')) }])
-      :scrub => _ = db.scrub()
-      :salvage => _ = run(edit db)
-      :compact => db.compact()
-      :clear_gaps => gaps.clear(edit db)
-    }
-  } catch _ {}  // With the disk failing, it may fail in any way.
-}
-
 // Returns the files of a store before and after some changes.
-fn drawn_versions(folder: Path, edit rng: Rng) -> List<Map<Text, List<u8>>> {
+fn drawn_versions(folder: Path, edit rng: Rng) -> List<Files> {
   store.create(folder, 4)
   var db = store.open(folder)
   List.filled_by(2, _ => {

@@ -1,7 +1,7 @@
 import file_details
 import random
 import system { FakeDisk }
-import ./helpers { Listener, new_store, read_text, two_pages, write_text }
+import ./helpers { Files, Listener, new_store, put_back, read_text, two_pages, write_text }
 
 with Operator = Listener {}, Fs, Disk, FileInfo, FileControl = FakeDisk.new()
 
@@ -102,11 +102,18 @@ test "a page that's ahead of the index isn't rolled back" {
 }
 
 // Returns the files as they were before one more commit to page 0.
-fn files_before_a_commit() -> Map<Text, List<u8>> {
+fn files_before_a_commit() -> Files {
   var db = two_pages()
   files = copy Fs.files
   write_text(edit db, 0, "newest")
   files
+}
+
+// Expects the store not to open, and no file to be changed by the attempt.
+fn expect_too_damaged_to_open() {
+  damaged = copy Fs.files
+  expect open("db") fails StoreError.index_and_log_lost
+  expect Fs.files == damaged
 }
 
 test "a damaged or missing index is rebuilt from the log" {
@@ -119,7 +126,7 @@ test "a damaged or missing index is rebuilt from the log" {
 
 test "an outdated page is caught even if the index is just as outdated" {
   stale = files_before_a_commit()
-  for name in ["db/index", "db/pages"] { Fs.files[name] = stale[name] }
+  put_back("index pages", stale)
   expect read_text(open("db"), 0) == "newest"
   expect Operator.events is [:index_caught_up(1), :repaired(Repair { damage: :outdated(3), .. })]
 }
@@ -171,7 +178,7 @@ test "whatever became of a commit's sync, the log rebuilds all that's served aft
 
 test "a commit is recovered even if the disk has no room to copy the log" {
   stale = files_before_a_commit()
-  for name in ["db/index", "db/pages"] { Fs.files[name] = stale[name] }
+  put_back("index pages", stale)
   Fs.free_bytes = 0
   expect read_text(open("db"), 0) == "newest"
   expect Operator.events is [:log_not_rewritten(_), :index_caught_up(1), :repaired(_), ..]
@@ -179,7 +186,7 @@ test "a commit is recovered even if the disk has no room to copy the log" {
 
 test "an unfinished commit is dropped" {
   stale = files_before_a_commit()
-  for name in ["db/index", "db/pages"] { Fs.files[name] = stale[name] }
+  put_back("index pages", stale)
   _ = Fs.files["db/log"].pop()
   expect read_text(open("db"), 0) == "one two three"
   expect Fs.files == stale and Operator.events == [:dropped_unfinished_commit]
@@ -189,9 +196,7 @@ test "a damaged commit isn't dropped if the index is outdated or missing too" {
   stale = files_before_a_commit()
   Fs.files["db/index"] = each(stale["db/index"], [])
   Fs.files["db/log"][stale["db/log"].size + 12] ^= 1
-  damaged = copy Fs.files
-  expect open("db") fails StoreError.index_and_log_lost
-  expect Fs.files == damaged
+  expect_too_damaged_to_open()
 }
 
 test "a damaged commit isn't dropped if a whole one follows it, whichever byte is damaged" {
@@ -201,22 +206,20 @@ test "a damaged commit isn't dropped if a whole one follows it, whichever byte i
   write_text(edit db, 1, "later")
   _ = take db
 
-  for name in ["db/index", "db/pages"] { Fs.files[name] = stale[name] }
+  put_back("index pages", stale)
   at = each(stale["db/log"].size..damaged_end)
   Fs.files["db/log"][at] ^= 1
-  damaged = copy Fs.files
-  expect open("db") fails StoreError.index_and_log_lost
-  expect Fs.files == damaged
+  expect_too_damaged_to_open()
 }
 
 test "a compacted log's images are never taken for an unfinished commit" {
   var db = two_pages()
-  stale = copy Fs.files["db/index"]
+  stale = copy Fs.files
   db.compact()
   first_image_at = db.index.chains[0].head
   _ = take db
 
-  Fs.files["db/index"] = stale
+  put_back("index", stale)
   Fs.files["db/pages"].fill(0)
   if each(true, false) {
     Fs.files["db/log"][first_image_at] ^= 1
@@ -224,22 +227,18 @@ test "a compacted log's images are never taken for an unfinished commit" {
     Fs.files["db/log"].truncate(first_image_at)
   }
 
-  damaged = copy Fs.files
-  expect open("db") fails StoreError.index_and_log_lost
-  expect Fs.files == damaged
+  expect_too_damaged_to_open()
 }
 
 test "an index isn't rebuilt from a log that's older than a page" {
   var db = two_pages()
-  stale = copy Fs.files["db/log"]
+  stale = copy Fs.files
   write_text(edit db, each(u32(0), 1, 2), "newest")  // Page 2 is a new one.
   _ = take db
 
-  Fs.files["db/log"] = stale
+  put_back("log", stale)
   io.remove("db/index")
-  damaged = copy Fs.files
-  expect open("db") fails StoreError.index_and_log_lost
-  expect Fs.files == damaged
+  expect_too_damaged_to_open()
 }
 
 test "a bad page doesn't hide a later one that's ahead" {
@@ -257,11 +256,9 @@ test "a bad page doesn't hide a later one that's ahead" {
 test "without an index, a damaged commit isn't dropped even if no page shows it" {
   stale = files_before_a_commit()
   io.remove("db/index")
-  Fs.files["db/pages"] = stale["db/pages"]
+  put_back("pages", stale)
   Fs.files["db/log"][stale["db/log"].size + 12] ^= 1
-  damaged = copy Fs.files
-  expect open("db") fails StoreError.index_and_log_lost
-  expect Fs.files == damaged
+  expect_too_damaged_to_open()
 }
 
 test "a store opens if the disk won't read the log's header" {
@@ -290,15 +287,14 @@ test "a whole commit is refused if one of its records doesn't follow from the in
   db.log.append(batch)
   _ = take db
 
-  files = copy Fs.files
-  expect open("db") fails StoreError.index_and_log_lost
-  expect Fs.files == files and Operator.events == []
+  expect_too_damaged_to_open()
+  expect Operator.events == []
 }
 
 test "a page that recovery finds lost is reported, and the store still opens" {
   stale = files_before_a_commit()
   image_at = open("db").links(0)[0].position
-  for name in ["db/index", "db/pages"] { Fs.files[name] = stale[name] }
+  put_back("index pages", stale)
   Fs.files["db/log"][image_at] ^= 1
 
   db = open("db")
@@ -316,7 +312,7 @@ test "a page that's ahead isn't written over, even if the index has it as free o
   version = db.read(number).version
   _ = take db
 
-  for name in ["db/index", "db/log"] { Fs.files[name] = stale[name] }
+  put_back("index log", stale)
   files = copy Fs.files
   db = open("db")
   expect write_text(edit db, number, "later") fails Loss.ahead_of_log(number, version)
@@ -335,7 +331,7 @@ test "a stray copy of another page doesn't stop a new page from taking its place
 
 test "a store whose log is missing or outdated still reads and writes" {
   stale = files_before_a_commit()
-  if each(true, false) { Fs.files["db/log"] = stale["db/log"] } else { io.remove("db/log") }
+  if each(true, false) { put_back("log", stale) } else { io.remove("db/log") }
   var db = open("db")
   expect Operator.events == [:log_damaged]
   write_text(edit db, 1, "later")
@@ -366,33 +362,32 @@ test "compacting saves images of sound pages only, and chains go on from them" {
 
 test "an index or a log from before compacting doesn't undo later commits" {
   var db = two_pages()
-  (name, event) =
-    each(("db/index", events.Event.index_rebuilt), ("db/log", events.Event.log_damaged))
-  stale = copy Fs.files[name]
+  (name, event) = each(("index", events.Event.index_rebuilt), ("log", events.Event.log_damaged))
+  stale = copy Fs.files
   db.compact()
   write_text(edit db, 0, "newest")
   _ = take db
-  Fs.files[name] = stale
+  put_back(name, stale)
   expect read_text(open("db"), 0) == "newest"
   expect Operator.events.first() == event
 }
 
 test "a longer log from before compacting isn't reported as an unfinished commit" {
   var db = two_pages()
-  stale = copy Fs.files["db/log"]
+  stale = copy Fs.files
   db.compact()
   _ = take db
-  expect stale.size > Fs.files["db/log"].size
-  Fs.files["db/log"] = stale
+  expect stale["db/log"].size > Fs.files["db/log"].size
+  put_back("log", stale)
   expect read_text(open("db"), 0) == "one two three" and Operator.events == [:log_damaged]
 }
 
 test "a write doesn't spoil a compacted log whose header it couldn't read" {
   var db = two_pages()
-  stale = copy Fs.files["db/index"]
+  stale = copy Fs.files
   db.compact()
   _ = take db
-  Fs.files["db/index"] = stale  // As after a kill, between saving the log and the index.
+  put_back("index", stale)  // As after a kill, between saving the log and the index.
 
   Disk.read_at.answer_next(:failed(:other))
   db = open("db")
@@ -407,7 +402,7 @@ test "a log that won't read isn't compacted away, since it may have later commit
   write_text(edit db, 0, "newest")
   db.compact()
   _ = take db
-  for name in ["db/index", "db/pages"] { Fs.files[name] = stale[name] }
+  put_back("index pages", stale)
 
   with Disk = helpers.FalteringDisk("log", 0, each(1, 1000)) {
     db = open("db")
@@ -528,7 +523,7 @@ test "a crash while writing a page whose chain is broken doesn't lose it" {
   write_text(edit db, 0, "newest")
   _ = take db
 
-  for name in ["db/index", "db/pages"] { Fs.files[name] = stale[name] }
+  put_back("index pages", stale)
   expect read_text(open("db"), 0) == "newest"
   expect Operator.events is [:chain_broken(_), :index_caught_up(1), :repaired(_)]
 }
@@ -601,7 +596,7 @@ test "a free or a new page that's ahead isn't written over because a read of it 
   write_text(edit db, number, "saved")
   _ = take db
 
-  for name in ["db/index", "db/log"] { Fs.files[name] = stale[name] }
+  put_back("index log", stale)
   files = copy Fs.files
   db = open("db")
   with Disk = helpers.FalteringDisk("pages", 0, failures) {

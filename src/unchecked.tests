@@ -2,14 +2,12 @@ import random
 import system { FakeDisk }
 import ./blobs { Piece }
 import ./events { Operator }
-import ./helpers { Listener, new_store }
+import ./helpers { Listener, all_rows, entry, new_store }
 import ./node { Edit }
 import ./page { Page }
 import ./store
 
 with Operator = Listener {}, Fs, Disk, FileInfo, FileControl = FakeDisk.new()
-
-fn row(key: Str, value: Str) -> Entry { Entry { key: copy key.bytes, value: copy value.bytes } }
 
 fn leaf(entries: [Entry]) -> page.Content {
   Piece { mark: :first, next: none, bytes: node.encode(:leaf, entries) }.encode()
@@ -32,35 +30,35 @@ fn write_pages(contents: [page.Content]) {
 test "of two rows with one key, the one where it would be looked for wins" {
   write_pages([
     branch([("", 1), ("m", 2)]),
-    leaf([row("a", "new"), row("m", "old"), row("z", "astray")]),
-    leaf([row("a", "old"), row("m", "new")]),
+    leaf([entry("a", "new"), entry("m", "old"), entry("z", "astray")]),
+    leaf([entry("a", "old"), entry("m", "new")]),
   ])
-  expect scan("db", KeyRange {}) == [row("a", "new"), row("m", "new"), row("z", "astray")]
-  expect scan("db", KeyRange { from: ['m'], to: ['z'] }) == [row("m", "new")]
+  expect scan("db", KeyRange {}) == [entry("a", "new"), entry("m", "new"), entry("z", "astray")]
+  expect scan("db", KeyRange { from: ['m'], to: ['z'] }) == [entry("m", "new")]
 }
 
 test "a page that makes no sense is skipped" {
-  forged = node.encode(:leaf, [row("a", "forged")])
+  forged = node.encode(:leaf, [entry("a", "forged")])
   nonsense: List<page.Content> = [
     [],
     branch([]),
     branch([("", 0), ("b", 1), ("c", 99)]),
-    leaf([row("a\tb", "c")]),
-    leaf([row("a", "b\nc")]),
+    leaf([entry("a\tb", "c")]),
+    leaf([entry("a", "b\nc")]),
     Piece { mark: :unmarked, next: 1, bytes: forged }.encode(),
     Piece { mark: :later, next: none, bytes: forged }.encode(),
-    Piece { mark: :first, next: none, bytes: node.encode(:branch, [row("", "x")]) }.encode(),
+    Piece { mark: :first, next: none, bytes: node.encode(:branch, [entry("", "x")]) }.encode(),
   ]
-  write_pages([branch([("", 1), ("m", 2)]), nonsense[each(0..8)], leaf([row("m", "kept")])])
-  expect scan("db", KeyRange {}) == [row("m", "kept")]
+  write_pages([branch([("", 1), ("m", 2)]), nonsense[each(0..8)], leaf([entry("m", "kept")])])
+  expect scan("db", KeyRange {}) == [entry("m", "kept")]
 }
 
 test "a page with the wrong checksum or number is skipped" {
   write_pages([
     branch([("", 1), ("m", 2)]),
-    leaf([row("a", "damaged")]),
-    leaf([row("m", "kept")]),
-    leaf([row("b", "misplaced")]),
+    leaf([entry("a", "damaged")]),
+    leaf([entry("m", "kept")]),
+    leaf([entry("b", "misplaced")]),
   ])
   misplaced = copy Fs.files["db/pages"][3 * page.size..]
   if each(true, false) {
@@ -69,7 +67,7 @@ test "a page with the wrong checksum or number is skipped" {
     Fs.files["db/pages"][page.size..2 * page.size].copy_from(misplaced)
   }
 
-  expect scan("db", KeyRange {}) == [row("m", "kept")]
+  expect scan("db", KeyRange {}) == [entry("m", "kept")]
 }
 
 test "a store with no file of pages has no rows, and gets no such file" {
@@ -93,8 +91,7 @@ test "whichever versions the pages are at, keys come in order, and none twice" (
     snapshots.push(Fs.files["db/pages"])
   }
 
-  var current = List<Entry>()
-  _ = catalog.scan(db, KeyRange {}, entry => current.push(entry))
+  current = all_rows(db)
   _ = take db
   expect scan("db", KeyRange {}) == current
 
