@@ -2,6 +2,7 @@ import system { FakeDisk }
 import ./events { Loss, Repair }
 import ./helpers { Listener, new_store, read_text, two_pages, write_text }
 import ./page { Damage }
+import ./replays
 
 with Operator = Listener {}, Fs, Disk, FileInfo, FileControl = FakeDisk.new()
 
@@ -68,7 +69,7 @@ test "a drill doesn't count a page whose rebuilt bytes never reached the disk" (
   var rng = random.new(seed)
 
   // Each round writes the fault and then the repair, so this fails the third round's repair.
-  exact = simulate(replay: "error(Disk.write_at, 6, failed(full))", () => drill(db, 3, edit rng))
+  exact = simulate(replay: replays.failed_page_write(6), () => drill(db, 3, edit rng))
   expect exact == 2
   expect Fs.files["db/pages"].size == healthy.size and Fs.files["db/pages"] != healthy
 }

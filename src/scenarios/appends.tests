@@ -6,6 +6,7 @@ import ../commands { may_be_added }
 import ../main {
   answer, complaint, files_in, lose_pages, with_catalog, with_four_leaves, with_machine,
 }
+import ../replays
 
 test "an append adds to a value or creates it, and repairs a page on its way" with scenarios {
   with_machine(() => {
@@ -130,12 +131,12 @@ test "whatever fails, an append adds its text once, or says that it may not have
 
 test "an append that the log won't take changes no row, and says why" with scenarios {
   (fault, reason) = each(
-    ("FileControl.append, 1, failed(full)", "the disk is full"),
-    ("Disk.sync_yielding, 1, failed(other)", "the system reported an error"),
+    (replays.failed_log_append, "the disk is full"),
+    (replays.failed_log_sync, "the system reported an error"),
   )
 
   with_catalog(() => {
-    appended = simulate(replay: "error({fault})", () => run_command("db append M31 s"))
+    appended = simulate(replay: fault, () => run_command("db append M31 s"))
     expect appended == complaint(2, "db/log: {reason}")
     expect run_command("db get M31") == CommandResult { stdout: "spiral\n" }
   })
@@ -143,9 +144,10 @@ test "an append that the log won't take changes no row, and says why" with scena
 
 test "an append warns if it fails, and then can't be cut off the log" with scenarios {
   // The simulation follows a failed sync with a power cut, which loses the commit after all.
-  (fault, value) = each(("FileInfo.stat, 8", "spirals\n"), ("Disk.sync_yielding, 1", "spiral\n"))
+  (fault, value) =
+    each((replays.failed_check_after_log_sync, "spirals\n"), (replays.failed_log_sync, "spiral\n"))
   with_catalog(() => {
-    replay = "error({fault}, failed(other)), error(Disk.truncate_and_reopen, 1, failed(other))"
+    replay = replays.all_of([fault, replays.failed_log_cut])
     appended = simulate(replay: replay, () => run_command("db append M31 s"))
     expect appended.exit_code == 2 and appended.stderr.contains(may_be_added)
     expect answer("get M31") == (0, value)
@@ -154,7 +156,7 @@ test "an append warns if it fails, and then can't be cut off the log" with scena
 
 test "an append that's saved succeeds, even if standard output has failed" with scenarios {
   with_catalog(() => {
-    simulate(replay: "error(Stdout.flush, 1, failed(other))", () => {
+    simulate(replay: replays.failed_output, () => {
       expect run_command("db append M31 s") == CommandResult {}
       expect run_command("db get M31").exit_code == 2  // This is the first to meet the fault.
     })

@@ -4,6 +4,7 @@ import server/scenarios { CommandResult, check_all_or_nothing, run_command, writ
 import ../main {
   answer, every_command, file, flip_bit, large_rows, long_rows, with_catalog, with_machine,
 }
+import ../replays
 
 // Leaves a store whose pages were never written. If the load `is_killed`, nor was its index.
 fn load_without_pages(folder: Str, rows: Str, is_killed: Bool) {
@@ -33,8 +34,11 @@ test "a commit lasts once it's recovered, even if its own sync had failed" with 
       "db load",
       input: large_rows,
       reads: ["db scan", "db scrub"],
-      replay: "error(Disk.sync_yielding, 1, failed(other)), crash(Disk.truncate_and_reopen, 1), "
-        + "late_power_loss(after_failed_sync, 1)",
+      replay: replays.all_of([
+        replays.failed_log_sync,
+        replays.kill_at_log_cut,
+        replays.power_cut_after_failed_sync,
+      ]),
       ignored_files: ["db/log", "db/index"],
     )
   })
@@ -82,7 +86,7 @@ test "no command syncs more often for having more rows to repair" with scenarios
 
 test "whatever fails while many pages are repaired, nothing is lost" with scenarios {
   (command, is_killed) = each(("get M31", true), ("scrub", false), ("scan", false))
-  left_out = each(sim.FaultKind.power_loss, :error)  // The test of a failing append says why.
+  left_out = each(sim.FaultKind.power_loss, :error)  // appends.tests says why.
   with_machine(() => {
     load_without_pages("db", large_rows, is_killed)
     _ = simulate(except: [left_out], () => run_command("db {command}"))

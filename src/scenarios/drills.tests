@@ -1,6 +1,7 @@
 // Faults that are injected on purpose.
 import server/scenarios { CommandResult, run_command }
 import ../main { answer, complaint, with_catalog }
+import ../replays
 
 test "a fault is injected by one command, and repaired by the next" with scenarios {
   with_catalog(() => {
@@ -28,10 +29,8 @@ test "a drill reports each fault and each repair, and a seed repeats it" with sc
 
 test "a drill fails if a page isn't the same afterwards" with scenarios {
   with_catalog(() => {
-    drilled = simulate(replay: "error(Disk.write_at, 2, failed(full))", () => {
-      run_command("db drill --rounds 1 --seed 7")
-    })
-
+    failed_repair = replays.failed_page_write(2)
+    drilled = simulate(replay: failed_repair, () => run_command("db drill --rounds 1 --seed 7"))
     expect drilled.exit_code == 2
     expect drilled.stdout == "0 of 1 pages were rebuilt byte for byte (seed 7)\n"
   })

@@ -1,6 +1,7 @@
 // What the commands print and do about bad pages and their chains.
 import server/scenarios { CommandResult, run_command, write_file }
 import ../main { complaint, file, files_in, flip_bit, with_catalog, with_machine }
+import ../replays
 import ../store
 
 test "a request that finds an outdated page is answered, and reports the repair" with scenarios {
@@ -55,9 +56,7 @@ test "a catalog doesn't pass for empty if its index and log go back to the start
 test "a scrub fails if it can't write a page back" with scenarios {
   with_catalog(() => {
     flip_bit("pages", 100)
-    scrubbed =
-      simulate(replay: "error(Disk.write_at, 1, failed(full))", () => { run_command("db scrub") })
-
+    scrubbed = simulate(replay: replays.failed_page_write(1), () => run_command("db scrub"))
     expect scrubbed.exit_code == 2
     expect scrubbed.stdout == "pages: 0 sound, 0 repaired, 0 reimaged, 0 lost, 1 not written\n"
   })

@@ -4,6 +4,7 @@ import ../main {
   answer, complaint, file, files_in, long_rows, lose_pages, with_catalog, with_four_leaves,
 }
 import ../page
+import ../replays
 import ../store
 
 test "after a salvage, a lost leaf's keys can be written, and are known to be lost" with scenarios {
@@ -99,8 +100,12 @@ test "salvage gives up nothing if a page is ahead, or the store won't open" with
 test "if the disk won't read at all, salvage says so and gives up nothing" with scenarios {
   with_catalog(() => {
     files = files_in("db")
-    failures = List.filled_by(3, at => "error(Disk.read_at, {at + 1}, failed(other))")
-    salvaged = simulate(replay: failures.join(", "), () => run_command("db salvage"))
+    replay = replays.all_of([
+      replays.failed_header_read,
+      replays.failed_header_reread,
+      replays.failed_newest_record_read,
+    ])
+    salvaged = simulate(replay: replay, () => run_command("db salvage"))
     expect salvaged.exit_code == 3 and salvaged.stdout == ""
     expect salvaged.stderr.ends_with("the disk wouldn't read, so nothing was given up\n")
     expect files_in("db") == files
