@@ -118,3 +118,28 @@ test "a wrong request is refused, and changes nothing" with scenarios {
     expect file("log") == log
   })
 }
+
+test "a load's odd lines are kept as they came, through a fault, a scrub and a drill"
+    with scenarios {
+  with_machine(() => {
+    expect answer("init --chain-limit 2") == (0, "")
+    expect run_command("db load", input: "M87\telliptical\r\n\nM31\told\nM31\tspir")
+      == CommandResult {}
+    expect run_command("db inject tear 0")
+      == complaint(0, "injected a fault: garbled the second half of page 0")
+    line = "page 0: version 1, 30 bytes, 0 of 2 changes since its image"
+    expect answer("pages") == (0, "{line}; damaged: its checksum is wrong\n")
+
+    for (command, summary) in [
+      ("scrub", "pages: 0 sound, 1 repaired, 0 reimaged, 0 lost\n"),
+      ("drill --rounds 5 --seed 7", "5 of 5 pages were rebuilt byte for byte (seed 7)\n"),
+    ] {
+      outcome = run_command("db {command}")
+      expect outcome.exit_code == 0 and outcome.stdout == summary
+      expect outcome.stderr.contains("repaired")
+    }
+
+    expect run_command("db get M3") == complaint(1, "no such key")
+    expect answer("scan") == (0, "M31\tspir\nM87\telliptical\r\n")
+  })
+}
