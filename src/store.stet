@@ -48,7 +48,6 @@ pub type Store {
   pub readonly pages: PageFile,
   log: LogFile,
   pub readonly index: Index,
-  defers_syncs: Bool = false,  // It's set only within `with_one_sync`.
 }
 
 pub fn create(path: Path, chain_limit: Limit) {

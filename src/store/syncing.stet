@@ -35,6 +35,8 @@ pub fn Store.with_one_sync<E>(edit self, work: fn(edit Store, Syncing) fails E) 
 
 // Returns whether the page was written, and was synced too unless that's shared.
 fn Store.write_back(self, rebuilt: Page, syncing: Syncing) -> Bool {
+  claim syncing.is_shared or are_pages_synced_or_reported()
+
   @write_pages([rebuilt]) and (syncing.is_shared or @sync_pages())
 }
 
