@@ -39,8 +39,8 @@ pub fn Store.commit(
   @compact_if_due(earlier_log_end)
 }
 
-// A commit that fails is cut off the log. If the disk refuses that too, the next `open` may find it
-// whole, and finish it.
+// A commit that fails is cut off the log. If that fails too, the next `open` may find it whole,
+// and finish it.
 pub fn Store.may_keep_failed_commit(self) -> Bool {
   (@log.size_on_disk() > @index.log_end) catch _ { true }
 }
